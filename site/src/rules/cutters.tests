@@ -1,0 +1,23 @@
+import ./geometry { depth_inside }
+
+test "a cut is sized, then turned, then moved" {
+  tip = Cut { cutter: :triangle, x: 10, y: -20, turn: 18, size: 7 }.outline()[0]
+  expect tip.x.is_near(28.0, 1e-9) and tip.y.is_near(-20.0, 1e-9)
+}
+
+test "every cut has its middle well inside it" (cut: Cut) {
+  expect depth_inside(cut.outline(), cut.middle()) > 1.0
+}
+
+test "a mirrored cut is the cut's reflection" (cut: Cut) {
+  reflection = cut.mirrored().outline()
+  for corner in cut.outline() {
+    expect depth_inside(reflection, Point { x: -corner.x, y: corner.y }).abs() < 1e-6
+  }
+}
+
+const circle = Cut { cutter: :circle }
+
+expect circle.moved_to(500, -500) == Cut { cutter: :circle, x: 54, y: -40 }
+expect [-37, -36, 36, 37, 72].map(notches => circle.turned_to(notches).turn) == [35, 36, 36, -35, 0]
+expect [0, 4, 10].map(size => circle.sized(size).size) == [1, 4, 9]
