@@ -1,0 +1,75 @@
+// The fresh shell, with its cuts made and its loose pieces gone.
+import ./cutters { Cut }
+import ./falling { held_grains, is_joined }
+import ./geometry { Outline, Point, bounds, depth_inside, oval }
+import ./grid { grain_at, grain_count, half_height, half_width }
+
+// A cutter only bites inside this line, beyond which the shell curves away from it.
+const face_half_width = 68.0
+const face_half_height = 54.0
+pub const face_edge: Outline = oval(face_half_width, face_half_height, 3.0, 64)
+
+// Each grain has a depth, which is how far inside a cut it is. That places a cut's edge between two
+// grains, so that the edge is smooth. Depths are whole numbers, in these parts of a grain.
+pub const parts_a_grain = 64
+pub const uncut = -2 * parts_a_grain
+
+pub type Shell { pub readonly depths: List<Int>, pub readonly is_held: List<Bool> }
+  claim @depths.size == grain_count and @is_held.size == grain_count
+  // The shell that's left is exactly the shell that's still joined to the back of the pumpkin.
+  claim every grain in 0..grain_count { @is_held[grain] == is_joined(cut_grains(@depths), grain) }
+
+pub fn Shell.new(cuts: [Cut]) -> Shell {
+  depths = deepest(cuts)
+  Shell { is_held: held_grains(cut_grains(depths)), depths }
+}
+
+fn cut_grains(depths: [Int]) -> List<Bool> { depths.map(depth => depth > 0) }
+
+// Whether no cutter took this grain, and yet it's gone.
+pub fn Shell.has_dropped(self, grain: Int) -> Bool { @depths[grain] <= 0 and not @is_held[grain] }
+
+// How much shell is left at a grain, from 0 to 1.
+pub fn Shell.solidity(self, grain: Int) -> F64 {
+  if @has_dropped(grain) { return 0.0 }
+  (0.5 - F64(@depths[grain]) / F64(2 * parts_a_grain)).clamp(0.0, 1.0)
+}
+
+// Where cuts overlap, the deepest counts.
+fn deepest(cuts: [Cut]) -> List<Int> {
+  var depths = List.filled(grain_count, uncut)
+  for cut in cuts {
+    bite = depths_of(cut)
+    for grain in 0..grain_count { depths[grain] = max(depths[grain], bite[grain]) }
+  }
+
+  depths
+}
+
+fn depths_of(cut: Cut) -> List<Int> {
+  outline = cut.outline()
+  (low, high) = bounds(outline)
+  (left, right) = grains_round(low.x, high.x, half_width)
+  (top, bottom) = grains_round(low.y, high.y, half_height)
+  var depths = List.filled(grain_count, uncut)
+  for y in top..=bottom {
+    for x in left..=right {
+      point = Point { x: F64(x), y: F64(y) }
+      depth = min(depth_inside(outline, point), depth_in_face(point))
+      depths[grain_at(x, y)] = (depth * F64(parts_a_grain)).round().to_int_clamped()
+    }
+  }
+
+  depths
+}
+
+// The first and last grains that a cut from `low` to `high` can weaken.
+fn grains_round(low: F64, high: F64, limit: Size) -> (Int, Int) {
+  ((low - 2.0).to_int_clamped(-limit, limit), (high + 2.0).to_int_clamped(-limit, limit))
+}
+
+// Close to the face's edge, this is about how far inside it the point is.
+fn depth_in_face(point: Point) -> F64 {
+  (across, down) = (point.x.abs() / face_half_width, point.y.abs() / face_half_height)
+  (1.0 - across * across * across - down * down * down) * face_half_height / 3.0
+}

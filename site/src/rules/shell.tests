@@ -1,0 +1,39 @@
+import ./grid { place_of }
+
+// Four slots round a square of shell, whose middle is at the origin.
+pub const frame: List<Cut> = [
+  Cut { cutter: :slot, y: -15 },
+  Cut { cutter: :slot, y: 15 },
+  Cut { cutter: :slot, x: -15, turn: 18 },
+  Cut { cutter: :slot, x: 15, turn: 18 },
+]
+
+fn open_count(shell: Shell) -> Int { shell.is_held.count(is_held => not is_held) }
+
+expect open_count(Shell([])) == 0
+
+// The slot is 44 by 8, and the grains on its edge stay.
+expect open_count(Shell([Cut { cutter: :slot }])) == 43 * 7
+
+test "a piece stays while one side holds it, and falls when that's cut" {
+  middle = grain_at(0, 0)
+  expect Shell(frame[..3]).is_held[middle] and Shell(frame[..3]).solidity(middle) == 1.0
+  shell = Shell(frame)
+  expect shell.has_dropped(middle) and shell.solidity(middle) == 0.0
+  expect List.filled_by(grain_count, grain => shell.has_dropped(grain)).count(it => it) == 23 * 23
+}
+
+test "a corner doesn't hold a piece" {
+  var is_cut = List.filled(grain_count, false)
+  for (x, y) in [(-1, 0), (1, 0), (0, -1), (0, 1)] { is_cut[grain_at(x, y)] = true }
+  is_held = held_grains(is_cut)
+  expect not is_held[grain_at(0, 0)] and is_held[grain_at(1, 1)]
+}
+
+test "no cut reaches past the face" (cut: Cut) {
+  shell = Shell([cut])
+  expect not shell.is_held[grain_at(cut.x, cut.y)]
+  for grain, is_held in shell.is_held {
+    if not is_held { expect depth_inside(face_edge, place_of(grain)) > -0.5 }
+  }
+}
