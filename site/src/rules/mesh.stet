@@ -2,7 +2,7 @@
 // each of its four neighbors, and can only move up or down. A spring is as strong as the shell
 // round it, and the whole mesh balances on a narrow post, so the shell slumps over wide cuts and at
 // the cheeks.
-import ./geometry { Point, mix }
+import ./geometry { Outline, Point, mix }
 import ./grid { columns, grain_at, half_height, half_width, rows }
 import ./shell { Shell }
 
@@ -63,6 +63,8 @@ pub fn Sag.moved(self, point: Point) -> Point {
   )
   Point { x: point.x * @spread, y: point.y + drop }
 }
+
+pub fn Sag.moved_outline(self, outline: [Point]) -> Outline { outline.map(point => @moved(point)) }
 
 // The knot before this distance, and the share of the way from there to the next.
 fn between_knots(grains: F64, count: Int) -> (Int, F64) {

@@ -37,16 +37,36 @@ pub fn Shell.solidity(self, grain: Int) -> F64 {
 
 // Where cuts overlap, the deepest counts.
 fn deepest(cuts: [Cut]) -> List<Int> {
+  claim result.size == grain_count
+  claim every grain in 0..grain_count { is_deepest(result[grain], cuts, grain) }
+
   var depths = List.filled(grain_count, uncut)
-  for cut in cuts {
+  for done, cut in cuts {
+    invariant depths.size == grain_count
+    invariant every grain in 0..grain_count { is_deepest(depths[grain], cuts[..done], grain) }
+
     bite = depths_of(cut)
-    for grain in 0..grain_count { depths[grain] = max(depths[grain], bite[grain]) }
+    depths = List.filled_by(grain_count, grain => max(depths[grain], bite[grain]))
   }
 
   depths
 }
 
+spec fn is_deepest(depth: Int, cuts: [Cut], grain: Int) -> Bool {
+  depth >= uncut
+    and (every cut in cuts { depth >= depths_of(cut)[grain] })
+    and (depth == uncut or any cut in cuts { depth == depths_of(cut)[grain] })
+}
+
+pub proof fn same_cuts_same_shell(cuts: [Cut], others: [Cut]) {
+  require every cut in cuts { others.has(cut) }
+  require every cut in others { cuts.has(cut) }
+  claim identical(Shell(cuts), Shell(others))
+}
+
 fn depths_of(cut: Cut) -> List<Int> {
+  claim result.size == grain_count
+
   outline = cut.outline()
   (low, high) = bounds(outline)
   (left, right) = grains_round(low.x, high.x, half_width)

@@ -1,0 +1,47 @@
+// A carved pumpkin, with all of its days.
+import ./cutters { Cut }
+import ./geometry { Outline, oval }
+import ./mesh { Day, Sag, age, last_day }
+import ./shell { Shell }
+import ./tracing
+
+pub const body_half_width = 77.0
+pub const body_half_height = 63.0
+pub const body: Outline = oval(body_half_width, body_half_height, 2.3, 120)
+
+// Its outlines are those of the fresh shell. A day's sag says where they've got to.
+pub type Pumpkin {
+  pub readonly openings: List<Outline>,
+  pub readonly dropped_pieces: List<Outline>,
+  pub readonly sags: List<Sag>,
+}
+  claim @sags.size == last_day + 1
+
+pub fn Pumpkin.new(cuts: [Cut]) -> Pumpkin { aged(Shell(cuts)) }
+
+fn aged(shell: Shell) -> Pumpkin {
+  Pumpkin {
+    openings: tracing.openings(shell),
+    dropped_pieces: tracing.dropped_pieces(shell),
+    sags: age(shell),
+  }
+}
+
+// The openings that show on a day. The page draws these outlines, and the judge measures them.
+pub fn Pumpkin.face_on(self, day: Day) -> List<Outline> { @face_under(@sags[day]) }
+
+pub fn Pumpkin.face_under(self, sag: Sag) -> List<Outline> {
+  @openings.map(outline => sag.moved_outline(outline))
+}
+
+// The same cuts give the same face on the same day, in whatever order they're made, and however
+// often each is repeated.
+pub proof fn same_cuts_same_face(cuts: [Cut], others: [Cut], day: Day) {
+  require every cut in cuts { others.has(cut) }
+  require every cut in others { cuts.has(cut) }
+  claim if Pumpkin(cuts) returns one and Pumpkin(others) returns other {
+    identical(one.face_on(day), other.face_on(day))
+  }
+
+  shell.same_cuts_same_shell(cuts, others)
+}

@@ -1,0 +1,13 @@
+import ./geometry { bounds }
+
+test "the order of the cuts doesn't matter, and nor does cutting twice" (a: Cut, b: Cut, c: Cut) {
+  expect Pumpkin([a, b, c]).face_on(7) == Pumpkin([c, a, b, a]).face_on(7)
+}
+
+test "by the last day an eye has sunk, and is more shut" {
+  pumpkin = Pumpkin([Cut { cutter: :circle, y: -20 }])
+  (fresh_top, fresh_bottom) = bounds(pumpkin.face_on(0)[0])
+  (top, bottom) = bounds(pumpkin.face_on(last_day)[0])
+  expect fresh_top.y.is_near(-31.0, 0.2) and fresh_bottom.y.is_near(-9.0, 0.2)
+  expect top.y > fresh_top.y + 8.0 and bottom.y - top.y < 20.0
+}

@@ -1,0 +1,57 @@
+// Traces smooth outlines round regions of grains.
+import ./geometry { Outline, Point }
+import ./grid { columns, grain_count, place_of }
+import ./shell { Shell }
+
+pub fn openings(shell: Shell) -> List<Outline> {
+  trace(shell.is_held.map(is_held => not is_held), shell.depths)
+}
+
+// The pieces that no cutter took, but that fell out.
+pub fn dropped_pieces(shell: Shell) -> List<Outline> {
+  trace(List.filled_by(grain_count, grain => shell.has_dropped(grain)), shell.depths)
+}
+
+// The steps to the grains above, right, below and left, which is clockwise.
+const steps = [-columns, 1, columns, -1]
+const up = 0
+
+// No region touches the grid's edge. Every outline has a top, so that's where each is picked up.
+fn trace(is_inside: [Bool], depths: [Int]) -> List<Outline> {
+  var outlines = List<Outline>(), is_traced = List.filled(grain_count, false)
+  for grain in columns..grain_count {
+    if is_inside[grain] and not is_inside[grain - columns] and not is_traced[grain] {
+      outlines.push(follow(grain, is_inside, depths, edit is_traced))
+    }
+  }
+
+  outlines
+}
+
+// Walks clockwise round a region from the top of a grain, and marks the tops that it passes. It
+// slips between grains that touch at a corner, since shell doesn't hold there.
+fn follow(start: Int, is_inside: [Bool], depths: [Int], edit is_traced: List<Bool>) -> Outline {
+  var outline = Outline(), grain = start, side = up
+  loop {
+    outside = grain + steps[side]
+    outline.push(edge_between(grain, outside, depths))
+    if side == up { is_traced[grain] = true }
+
+    ahead = steps[(side + 1) % 4]
+    if is_inside[outside + ahead] {
+      (grain, side) = (outside + ahead, (side + 3) % 4)
+    } else if is_inside[grain + ahead] {
+      grain += ahead
+    } else {
+      side = (side + 1) % 4
+    }
+
+    if grain == start and side == up { return outline }
+  }
+}
+
+// The edge keeps a little way from both grains, so that a thread of shell can be seen.
+fn edge_between(inside: Int, outside: Int, depths: [Int]) -> Point {
+  share = F64(depths[inside]) / F64(depths[inside] - depths[outside])
+  place_of(inside).plus(place_of(outside).minus(place_of(inside)).times(share.clamp(0.1, 0.9)))
+}
