@@ -1,0 +1,48 @@
+// The contest's rounds, from the easiest to the hardest.
+import ./cutters { Cut }
+import ./round { Round }
+
+fn pair(cut: Cut) -> List<Cut> { [cut.mirrored(), cut] }
+
+pub const rounds: List<Round> = [
+  Round {
+    id: "old-faithful",
+    name: "Old Faithful",
+    brief: "The eyes are done. Stamp a mouth that will sag into this thin smile. Cut it higher and fuller than it looks.",
+    champion: pair(Cut { cutter: :triangle, x: 28, y: -18 }) + [Cut { cutter: :smile, y: 16 }],
+    head_start: 2,
+  },
+  Round {
+    id: "forty-winks",
+    name: "Forty Winks",
+    brief: "Carve it wide awake, and let the week put it to sleep. Openings flatten, so you'll need bigger cutters than you'd think.",
+    champion: pair(Cut { cutter: :wedge, x: 28, y: -14, size: 7 })
+      + [Cut { cutter: :circle, y: 22, size: 9 }],
+  },
+  Round {
+    id: "the-charmer",
+    name: "The Charmer",
+    brief: "A wink and a smirk. The cheeks overhang the post and drag everything outward and down, so turn your cutters against the droop.",
+    champion: [
+      Cut { cutter: :circle, x: -26, y: -16, size: 6 },
+      Cut { cutter: :moon, x: 28, y: -20, turn: 34, size: 5 },
+      Cut { cutter: :smile, x: 14, y: 20, turn: -4, size: 4 },
+    ],
+  },
+  Round {
+    id: "fair-weather-friend",
+    name: "Fair-Weather Friend",
+    brief: "A grin on the first night and a scowl on the last, from the same cuts. The judge goes by the worse of the two.",
+    champion: pair(Cut { cutter: :wedge, x: 26, y: -14, turn: -4 })
+      + [Cut { cutter: :grin, y: 32 }],
+    days: [0, 10],
+  },
+  Round {
+    id: "the-howl",
+    name: "The Howl",
+    brief: "No cutter is as big as this mouth. Cut all the way round a piece of shell, and it will fall out.",
+    champion: pair(Cut { cutter: :circle, x: 32, y: -24, size: 4 })
+      + pair(Cut { cutter: :slot, x: 12, y: 12, turn: 11, size: 6 })
+      + [Cut { cutter: :slot, y: 30, size: 7 }],
+  },
+]

@@ -1,0 +1,45 @@
+import ./judge { Portrait, marks, score }
+import ./pumpkin { Pumpkin }
+
+fn score_of(round: Round, cuts: [Cut]) -> Int { score(marks(Pumpkin(cuts), round.portraits())) }
+
+expect Set.of(rounds.map(round => round.id)).size == rounds.size
+
+test "the champion's cuts win the blue ribbon" {
+  for round in rounds { expect score_of(round, round.champion) >= 88 }
+}
+
+test "no round begins with a ribbon, and every cut is needed for the blue" {
+  for round in rounds {
+    expect score_of(round, round.first_cuts()) < 60
+    for index in 0..round.champion.size {
+      expect score_of(round, round.champion[..index] + round.champion[index + 1..]) < 88
+    }
+  }
+}
+
+test "the face matches the last portrait only after it has sagged" {
+  for round in rounds {
+    last = round.portraits().last() else panic("no portrait")
+    expect last.day == 10
+    expect marks(Pumpkin(round.champion), [Portrait { ..last, day: 0 }])[0] < 40
+  }
+}
+
+test "tracing the last portrait onto a fresh pumpkin wins nothing" {
+  for round in rounds {
+    sag = Pumpkin(round.champion).sags[10]
+    traced = round.champion.map(cut => {
+      place = sag.moved(cut.middle())
+      cut.moved_to(place.x.to_int_clamped(), place.y.to_int_clamped())
+    })
+
+    expect score_of(round, traced) < 60
+  }
+}
+
+test "a hand that slips by a grain still wins a ribbon" {
+  for round in rounds {
+    expect score_of(round, round.champion.map(cut => cut.moved_to(cut.x + 1, cut.y + 1))) >= 60
+  }
+}

@@ -1,0 +1,31 @@
+// One round of the contest.
+import ./cutters { Cut, Cutter }
+import ./judge { Portrait }
+import ./mesh { Day, last_day }
+import ./pumpkin { Pumpkin }
+
+// The portraits are drawn from a real carving, the champion's, so every round can be won.
+pub data Round {
+  // Saved work is filed under this, so it mustn't change.
+  key id: Text,
+  name: Text,
+  brief: Text,
+  champion: List<Cut>,
+  days: List<Day> = [last_day],
+  // The round begins with this many of the champion's cuts already made.
+  head_start: Size = 0,
+}
+
+pub fn Round.portraits(self) -> List<Portrait> {
+  sitter = Pumpkin(@champion)
+  @days.map(day => Portrait { day, face: sitter.face_on(day) })
+}
+
+// The player gets the cutters that the champion used, and one cut to spare.
+pub fn Round.cutters(self) -> List<Cutter> {
+  Cutter.all.filter(cutter => @champion.any(cut => cut.cutter == cutter))
+}
+
+pub fn Round.cut_limit(self) -> Size { @champion.size + 1 }
+
+pub fn Round.first_cuts(self) -> List<Cut> { @champion[..@head_start] }
