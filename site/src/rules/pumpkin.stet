@@ -1,13 +1,9 @@
 // A carved pumpkin, with all of its days.
 import ./cutters { Cut }
-import ./geometry { Outline, oval }
+import ./geometry { Outline }
 import ./mesh { Day, Sag, age, last_day }
 import ./shell { Shell }
 import ./tracing
-
-pub const body_half_width = 77.0
-pub const body_half_height = 63.0
-pub const body: Outline = oval(body_half_width, body_half_height, 2.3, 120)
 
 // Its outlines are those of the fresh shell. A day's sag says where they've got to.
 pub type Pumpkin {
@@ -32,6 +28,12 @@ pub fn Pumpkin.face_on(self, day: Day) -> List<Outline> { @face_under(@sags[day]
 
 pub fn Pumpkin.face_under(self, sag: Sag) -> List<Outline> {
   @openings.map(outline => sag.moved_outline(outline))
+}
+
+// The sag at a time that may lie between two days.
+pub fn Pumpkin.sag_at(self, time: F64) -> Sag {
+  day = time.floor().to_int_clamped(0, last_day)
+  if day == last_day { @sags[day] } else { @sags[day].toward(@sags[day + 1], time - F64(day)) }
 }
 
 // The same cuts give the same face on the same day, in whatever order they're made, and however

@@ -11,3 +11,8 @@ test "by the last day an eye has sunk, and is more shut" {
   expect fresh_top.y.is_near(-31.0, 0.2) and fresh_bottom.y.is_near(-9.0, 0.2)
   expect top.y > fresh_top.y + 8.0 and bottom.y - top.y < 20.0
 }
+
+test "on a whole day, the face that's drawn is the face that's judged" (cut: Cut, day: Day) {
+  pumpkin = Pumpkin([cut])
+  expect pumpkin.face_under(pumpkin.sag_at(F64(day))) == pumpkin.face_on(day)
+}

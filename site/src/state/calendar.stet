@@ -1,0 +1,41 @@
+// The day that's being looked at.
+import ../rules/mesh { Day, last_day }
+
+pub var day: Day = 0
+
+// The picture glides from one day to the next, so this may lie between two.
+pub var shown_day = 0.0
+
+const days_a_second = 14.0
+
+pub fn go_to(chosen: Day) {
+  play.stop()
+  @day = chosen
+}
+
+task glide {
+  run while @shown_day != F64(@day)
+
+  var last_frame = await Window.next_frame()
+  loop {
+    now = await Window.next_frame()
+    stride = days_a_second * (now - last_frame) / 1000.0
+    last_frame = now
+    @shown_day = F64(@day).clamp(@shown_day - stride, @shown_day + stride)
+  }
+}
+
+// Runs through the days from the first to the last.
+pub action play() {
+  restart if running
+
+  (@day, @shown_day) = (0, 0.0)
+  for next in 1..=last_day {
+    await sleep(280ms)
+    @day = next
+  }
+}
+
+pub fn name_of(which: Day) -> Text {
+  if which == 0 { "First night" } else { "Day {which}" }
+}
