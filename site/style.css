@@ -21,4 +21,9 @@ h1 { margin: 0; font-size: 1.6rem; white-space: nowrap; }
 h1 em { color: #f9a03f; }
 
 .porch { max-width: var(--stage-width); overflow: hidden; border-radius: 14px; box-shadow: 0 0 0 1px var(--edge); }
-#stage { display: block; width: 100%; }
+
+main { display: grid; grid-template-columns: 13.5rem minmax(0, var(--stage-width)) 18rem; justify-content: center; align-items: start; gap: 1.25rem; }
+.tools { display: grid; gap: 1.25rem; }
+.tools h2 { margin: 0 0 0.5rem; font: 600 0.75rem var(--font-sans); letter-spacing: 0.08em; text-transform: uppercase; color: var(--muted-foreground); }
+button:not(.primary, .ghost, .link, .plain) { border: 1px solid var(--edge); background: var(--panel); }
+button:not(.primary, .ghost, .link, .plain, :disabled):hover { background: var(--edge); }

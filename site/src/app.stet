@@ -1,11 +1,13 @@
 // Carve for Next Week: cut a pumpkin now, so that it matches a portrait once it has sagged.
 import ./views/stage { Stage }
 import ./views/timeline { Timeline }
+import ./views/tray { Tray }
 
 view Page() {
   <div class="page dark">
     <header><h1>"Carve for " <em>"Next Week"</em></h1></header>
     <main>
+      <div class="tools"><Tray/></div>
       <section class="porch" aria-label="Your pumpkin"><Stage/><Timeline/></section>
     </main>
   </div>

@@ -1,10 +1,11 @@
 import test_tabs { css, open_tab, wait }
-import ./helpers { is_lit }
+import ./helpers { click_at, is_lit }
 
 with test_tabs
 
 test "the slider ages the face, and takes it back" {
   tab = open_tab("/")
+  click_at(tab, 0, 16)
   expect tab.texts(css("output")) == ["First night"]
   expect is_lit(tab, 28, -24) and not is_lit(tab, 29, 0)
   tab.type("Day", "10")

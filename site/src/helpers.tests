@@ -13,3 +13,31 @@ pub fn is_lit(tab: BrowserTab, x: Int, y: Int) -> Bool {
   color = tab.color_at(css("#stage"), across, down)
   color.r > 250 and color.g > 170
 }
+
+pub fn point_to(tab: BrowserTab, x: Int, y: Int) {
+  (across, down) = on_stage(tab, x, y)
+  tab.point_at(css("#stage"), across, down)
+}
+
+pub fn click_at(tab: BrowserTab, x: Int, y: Int) { drag(tab, (x, y), (x, y)) }
+
+pub fn drag(tab: BrowserTab, from: (Int, Int), to: (Int, Int)) {
+  point_to(tab, from.0, from.1)
+  tab.pointer_down()
+  point_to(tab, to.0, to.1)
+  tab.pointer_up()
+}
+
+pub fn touch_at(tab: BrowserTab, x: Int, y: Int, finger: Int = 1) {
+  (across, down) = on_stage(tab, x, y)
+  tab.finger_down(css("#stage"), across, down, finger: finger)
+}
+
+pub fn slide_to(tab: BrowserTab, x: Int, y: Int, finger: Int = 1) {
+  (across, down) = on_stage(tab, x, y)
+  tab.finger_move(css("#stage"), across, down, finger: finger)
+}
+
+pub fn expect_openings(tab: BrowserTab, count: Int) {
+  expect tab.name_of(css("#stage")) == "Your pumpkin, with {count.with_noun("opening", "openings")}"
+}

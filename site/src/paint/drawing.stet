@@ -11,6 +11,12 @@ pub data Frame { left: Int, top: Int, width: Int, height: Int, scale: Int }
 pub fn Frame.pixels_across(self) -> Int { @width * @scale }
 pub fn Frame.pixels_down(self) -> Int { @height * @scale }
 
+// The place that a pointer is over, however large the canvas is shown.
+pub fn Frame.point_under(self, event: PointerEvent) -> Point {
+  grains_a_pixel = F64(@width) / event.width
+  Point { x: F64(@left) + event.x * grains_a_pixel, y: F64(@top) + event.y * grains_a_pixel }
+}
+
 // Wipes the canvas, and returns a pen that draws on it in grains.
 pub fn Frame.fresh_pen(self, canvas: HTMLCanvasElement) -> Pen? {
   pen = try canvas.get_context("2d")
@@ -45,6 +51,13 @@ pub fn stroke(pen: Pen, color: Str, width: F64) {
   pen.stroke_style = color
   pen.line_width = width
   pen.stroke()
+}
+
+pub fn dashed(pen: Pen, outlines: [Outline], color: Str, width: F64) {
+  trace(pen, outlines)
+  pen.set_line_dash([2.0 * width, 2.5 * width])
+  stroke(pen, color, width)
+  pen.set_line_dash(List<F64>())
 }
 
 // Draws a line that doesn't return to its start.

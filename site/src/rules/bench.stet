@@ -46,10 +46,11 @@ pub fn Bench.select(edit self, index: Int) {
 pub fn Bench.let_go(edit self) { @selected = none }
 
 // Makes a new cut with the cutter in hand, unless there are none left.
-pub fn Bench.stamp(edit self, x: Int, y: Int) {
-  claim @cuts == if old @is_full() { old @cuts } else { old @cuts + [(old @hand).moved_to(x, y)] }
+pub fn Bench.stamp(edit self, place: Point) {
+  claim @cuts
+    == if old @is_full() { old @cuts } else { old @cuts + [(old @hand).moved_near(place)] }
 
-  @add(@hand.moved_to(x, y))
+  @add(@hand.moved_near(place))
 }
 
 pub fn Bench.can_mirror(self) -> Bool {

@@ -14,7 +14,7 @@ test "the first cutter in hand is one that hasn't been used yet" {
 
 test "a new cut moves with the hand until another cutter is picked up" {
   var bench = bench_with([eye])
-  bench.stamp(5, 5)
+  bench.stamp(Point { x: 5.0, y: 5.0 })
   bench.adjust(mouth)
   bench.pick_up(:leaf)
   bench.adjust(bench.hand.sized(9))

@@ -87,6 +87,10 @@ pub fn Cut.moved_to(self, x: Int, y: Int) -> Cut {
   Cut { ..self, x: x.clamp(-reach_across, reach_across), y: y.clamp(-reach_down, reach_down) }
 }
 
+pub fn Cut.moved_near(self, point: Point) -> Cut {
+  @moved_to(point.x.round().to_int_clamped(), point.y.round().to_int_clamped())
+}
+
 // Any number of notches will do, since a cutter goes round and round.
 pub fn Cut.turned_to(self, notches: Int) -> Cut {
   claim (result.turn - notches) % (2 * half_turn) == 0

@@ -1,4 +1,5 @@
 // One round of the contest.
+import ./bench { Bench }
 import ./cutters { Cut, Cutter }
 import ./judge { Portrait }
 import ./mesh { Day, last_day }
@@ -27,5 +28,7 @@ pub fn Round.cutters(self) -> List<Cutter> {
 }
 
 pub fn Round.cut_limit(self) -> Size { @champion.size + 1 }
+
+pub fn Round.bench_with(self, cuts: [Cut]) -> Bench { Bench(@cutters(), @cut_limit(), cuts) }
 
 pub fn Round.first_cuts(self) -> List<Cut> { @champion[..@head_start] }

@@ -13,6 +13,12 @@ pub fn go_to(chosen: Day) {
   @day = chosen
 }
 
+// Goes to a day at once, with no glide.
+pub fn jump_to(chosen: Day) {
+  go_to(chosen)
+  @shown_day = F64(chosen)
+}
+
 task glide {
   run while @shown_day != F64(@day)
 

@@ -1,35 +1,79 @@
-// The big picture of the pumpkin on its post.
+// The big picture of the pumpkin on its post, which is where it's carved.
 import browser
+import ../paint/drawing { Pen }
+import ../paint/guides
 import ../paint/lantern
 import ../paint/scenery { frame }
-import ../rules/contest
+import ../rules/cutters { Cut }
 import ../rules/mesh { last_day }
-import ../rules/pumpkin { Pumpkin }
 import ../state/calendar
+import ../state/pointing
+import ../state/workshop
 
-live pumpkin = Pumpkin(contest.rounds[0].champion)
+live ghost: Cut? = ghost_cut()
+
+fn ghost_cut() -> Cut? {
+  if pointing.hovered != :bare_shell or workshop.held_by is not none { return none }
+  if workshop.bench.is_full() { return none }
+  workshop.bench.hand.moved_near(try pointing.hover)
+}
+
+live cursor: Literal = match pointing.hovered {
+  _ if workshop.held_by is not none => "grabbing"
+  :knob | :cut(_) => "grab"
+  :aged_pumpkin => "pointer"
+  :bare_shell => if workshop.bench.is_full() { "not-allowed" } else { "crosshair" }
+  :nothing => "default"
+}
+
+fn advice() -> Text {
+  bench = workshop.bench
+  if calendar.day > 0 {
+    return "Only a fresh pumpkin can be cut. Click it to go back."
+  }
+
+  if bench.selected is not none { return "Drag the cut to move it, or its knob to turn it." }
+  if bench.is_full() { return "You have no cuts left. Move one, or remove it." }
+  "Click the pumpkin to stamp a {bench.hand.cutter.name}."
+}
 
 fn paint(canvas: HTMLCanvasElement) {
   pen = frame.fresh_pen(canvas) else return
   age = calendar.shown_day / F64(last_day)
-  sag = @pumpkin.sag_at(calendar.shown_day)
+  sag = workshop.carved.sag_at(calendar.shown_day)
   scenery.paint(pen, age)
-  lantern.paint(pen, sag, @pumpkin.face_under(sag), age)
+  lantern.paint(pen, sag, workshop.carved.face_under(sag), age)
+  if calendar.shown_day == 0.0 { paint_tools(pen) }
+}
+
+fn paint_tools(pen: Pen) {
+  if @ghost is not none or workshop.held_by is not none { guides.paint_face_edge(pen) }
+  if @ghost is some(cut) { guides.paint_ghost(pen, cut) }
+  if workshop.bench.selected is not none { guides.paint_cutter(pen, workshop.bench.hand) }
 }
 
 pub view Stage() {
   task repaint {
-    restart on @pumpkin, calendar.shown_day
+    restart on workshop.bench, workshop.held_by, @ghost, calendar.shown_day
 
     await next_draw()
     paint(document.element("canvas#stage"))
   }
 
-  <canvas
-    id="stage"
-    width={frame.pixels_across()}
-    height={frame.pixels_down()}
-    role="img"
-    aria-label="The pumpkin"
-  ></canvas>
+  <div class="stage">
+    <canvas
+      id="stage"
+      width={frame.pixels_across()}
+      height={frame.pixels_down()}
+      role="img"
+      aria-label="Your pumpkin, with {workshop.carved.openings.size.with_noun("opening", "openings")}"
+      style.cursor={@cursor}
+      on.pointerdown={pointing.press(event)}
+      on.pointermove={pointing.move(event)}
+      on.pointerup={pointing.lift(event)}
+      on.pointercancel={pointing.interrupt(event)}
+      on.pointerleave={pointing.leave()}
+    ></canvas>
+    <p class="advice" role="status">{advice()}</p>
+  </div>
 }

@@ -1,0 +1,74 @@
+import test_tabs { BrowserTab, css, open_blank_tab, open_tab, wait }
+import ../helpers { click_at, drag, expect_openings, is_lit, slide_to, touch_at }
+
+with test_tabs
+
+fn open_touch_tab() -> BrowserTab {
+  tab = open_blank_tab()
+  tab.add_touch_screen()
+  tab.visit("/")
+  tab
+}
+
+test "a click on bare shell stamps the chosen cutter there" {
+  tab = open_tab("/")
+  expect tab.is_visible("Click the pumpkin to stamp a smile.")
+  tab.click("Triangle")
+  click_at(tab, -40, 20)
+  expect is_lit(tab, -42, 14) and is_lit(tab, -49, 26) and not is_lit(tab, -49, 12)
+  expect_openings(tab, 3)
+}
+
+test "a cut is carried by the point that was grabbed, and leaves no hole behind" {
+  tab = open_tab("/")
+  drag(tab, (36, -11), (8, 30))
+  expect not is_lit(tab, 28, -15) and is_lit(tab, 3, 23) and not is_lit(tab, 8, 36)
+  expect_openings(tab, 2)
+}
+
+test "the knob turns a cut" {
+  tab = open_tab("/")
+  click_at(tab, 28, -18)
+  drag(tab, (28, -43), (28, 30))
+  expect is_lit(tab, 37, -24) and not is_lit(tab, 37, -12)
+}
+
+test "nothing is cut off the pumpkin, past the limit, or on a later day" {
+  tab = open_tab("/")
+  click_at(tab, -100, 0)
+  tab.type("Day", "4")
+  click_at(tab, 0, 20)
+  expect tab.value("Day") == "0"
+  expect_openings(tab, 2)
+
+  tab.click("Triangle")
+  for x in [-40, 0, 40] { click_at(tab, x, 25) }
+  expect_openings(tab, 4)
+  expect tab.is_visible("You have no cuts left. Move one, or remove it.")
+}
+
+test "a touch that's interrupted is taken back" {
+  tab = open_touch_tab()
+  touch_at(tab, 28, -18)
+  slide_to(tab, 28, 20)
+  expect is_lit(tab, 32, 22)
+  tab.cancel_touch()
+  expect is_lit(tab, 32, -15) and not is_lit(tab, 32, 22)
+
+  touch_at(tab, 0, 20)
+  expect_openings(tab, 3)
+  tab.cancel_touch()
+  expect_openings(tab, 2)
+}
+
+test "a second finger neither cuts nor steals the drag" {
+  tab = open_touch_tab()
+  touch_at(tab, 28, -18)
+  touch_at(tab, -30, 20, finger: 2)
+  slide_to(tab, -30, 30, finger: 2)
+  tab.finger_up(finger: 2)
+  slide_to(tab, 28, 20)
+  tab.finger_up()
+  expect is_lit(tab, 32, 22) and not is_lit(tab, -26, 30)
+  expect_openings(tab, 2)
+}
