@@ -27,3 +27,7 @@ main { display: grid; grid-template-columns: 13.5rem minmax(0, var(--stage-width
 .tools h2 { margin: 0 0 0.5rem; font: 600 0.75rem var(--font-sans); letter-spacing: 0.08em; text-transform: uppercase; color: var(--muted-foreground); }
 button:not(.primary, .ghost, .link, .plain) { border: 1px solid var(--edge); background: var(--panel); }
 button:not(.primary, .ghost, .link, .plain, :disabled):hover { background: var(--edge); }
+
+.round { display: grid; gap: 0.6rem; }
+.round h2 { margin: 0; font-size: 1.45rem; }
+.brief { margin: 0; font-size: 0.92rem; line-height: 1.4; color: #d5cde3; }

@@ -1,4 +1,6 @@
 // Carve for Next Week: cut a pumpkin now, so that it matches a portrait once it has sagged.
+import ./state/workshop
+import ./views/easel { Easel }
 import ./views/stage { Stage }
 import ./views/timeline { Timeline }
 import ./views/tray { Tray }
@@ -9,6 +11,11 @@ view Page() {
     <main>
       <div class="tools"><Tray/></div>
       <section class="porch" aria-label="Your pumpkin"><Stage/><Timeline/></section>
+      <section class="round">
+        <h2>{workshop.round.name}</h2>
+        <p class="brief">{workshop.round.brief}</p>
+        <Easel/>
+      </section>
     </main>
   </div>
 }

@@ -41,3 +41,5 @@ pub fn slide_to(tab: BrowserTab, x: Int, y: Int, finger: Int = 1) {
 pub fn expect_openings(tab: BrowserTab, count: Int) {
   expect tab.name_of(css("#stage")) == "Your pumpkin, with {count.with_noun("opening", "openings")}"
 }
+
+pub fn marks_shown(tab: BrowserTab) -> List<Text> { tab.texts(css(".mark")) }

@@ -2,7 +2,7 @@
 import browser
 import math { pi }
 import ../rules/cutters { Cut }
-import ../rules/geometry { Point }
+import ../rules/geometry { Outline, Point }
 import ../rules/grip { knob_of }
 import ../rules/shell { face_edge }
 import ./drawing { Pen, dashed, dot, fill, line, stroke, trace }
@@ -35,3 +35,10 @@ pub fn paint_cutter(pen: Pen, cut: Cut) {
 }
 
 pub fn paint_face_edge(pen: Pen) { dashed(pen, [face_edge], "rgb(255 255 255 / 0.35)", 0.4) }
+
+// The portrait is chalked on the pumpkin on the day that it's wanted.
+pub fn paint_portrait(pen: Pen, face: [Outline]) {
+  trace(pen, face)
+  stroke(pen, "rgb(10 20 50 / 0.75)", 1.1)
+  dashed(pen, face, "#c4e4ff", 0.6)
+}

@@ -47,6 +47,14 @@ pub fn paint(pen: Pen, sag: Sag, face: [Outline], age: F64) {
   paint_openings(pen, face, age)
 }
 
+// Only the pumpkin's shape, dimly.
+pub fn paint_in_shadow(pen: Pen, sag: Sag) {
+  for part in lobes {
+    fill(pen, [sag.moved_outline(part.outline)], "#33202a")
+    stroke(pen, "#281923", 0.8)
+  }
+}
+
 // The skin dulls and browns as it ages.
 fn skin(age: F64, lightness: F64) -> Text {
   "hsl({12.0 + 0.3 * lightness} {mix(92.0, 68.0, age)}% {lightness * mix(1.0, 0.8, age)}%)"

@@ -3,6 +3,7 @@ import ../rules/contest
 import ../rules/cutters { Cutter }
 import ../rules/geometry { Point }
 import ../rules/grip { Grip }
+import ../rules/judge
 import ../rules/pumpkin { Pumpkin }
 
 pub var round = contest.rounds[0]
@@ -14,6 +15,8 @@ pub var held_by: Grip? = none
 
 live cuts = @bench.cuts
 pub live carved = Pumpkin(@cuts)
+pub live portraits = @round.portraits()
+pub live marks = judge.marks(@carved, @portraits)
 
 // Ends a change, so that it stands.
 pub fn settle() {

@@ -43,6 +43,10 @@ fn paint(canvas: HTMLCanvasElement) {
   sag = workshop.carved.sag_at(calendar.shown_day)
   scenery.paint(pen, age)
   lantern.paint(pen, sag, workshop.carved.face_under(sag), age)
+  for portrait in workshop.portraits {
+    if F64(portrait.day) == calendar.shown_day { guides.paint_portrait(pen, portrait.face) }
+  }
+
   if calendar.shown_day == 0.0 { paint_tools(pen) }
 }
 
@@ -54,7 +58,7 @@ fn paint_tools(pen: Pen) {
 
 pub view Stage() {
   task repaint {
-    restart on workshop.bench, workshop.held_by, @ghost, calendar.shown_day
+    restart on workshop.round, workshop.bench, workshop.held_by, @ghost, calendar.shown_day
 
     await next_draw()
     paint(document.element("canvas#stage"))

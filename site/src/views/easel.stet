@@ -1,0 +1,49 @@
+// The round's portraits, and how close the carving comes to each.
+import browser
+import ../paint/likeness { extra_color, frame_for, matched_color, wanted_color }
+import ../rules/judge { Percent, Portrait }
+import ../state/calendar
+import ../state/workshop
+
+pub view Easel() {
+  <div class="portraits">
+    for index, portrait in workshop.portraits key portrait.day {
+      <PortraitCard portrait={portrait} mark={workshop.marks[index]}/>
+    }
+  </div>
+  <ul class="legend">
+    <li><span style.background-color={wanted_color}></span>"Portrait"</li>
+    <li><span style.background-color={extra_color}></span>"Yours"</li>
+    <li><span style.background-color={matched_color}></span>"Both"</li>
+  </ul>
+}
+
+view PortraitCard(portrait: Portrait, mark: Percent) {
+  var surface: HTMLCanvasElement? = none
+
+  task repaint {
+    restart on @surface, portrait, workshop.carved
+
+    canvas = @surface else return
+    pen = frame_for(portrait.day).fresh_pen(canvas) else return
+    likeness.paint(pen, portrait, workshop.carved)
+  }
+
+  frame = frame_for(portrait.day)
+
+  <button
+    class="portrait plain"
+    aria-pressed={calendar.day == portrait.day}
+    on.click={calendar.go_to(portrait.day)}
+  >
+    <canvas
+      id="portrait-{portrait.day}"
+      width={frame.pixels_across()}
+      height={frame.pixels_down()}
+      aria-hidden="true"
+      on.mount={@surface = element}
+    ></canvas>
+    <span class="day">{calendar.name_of(portrait.day)}</span>
+    <span class="mark">"{mark}% alike"</span>
+  </button>
+}
