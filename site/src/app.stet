@@ -1,15 +1,18 @@
 // Carve for Next Week: cut a pumpkin now, so that it matches a portrait once it has sagged.
+import widgets/tooltips
+import ./state/commands
 import ./state/workshop
 import ./views/easel { Easel }
 import ./views/stage { Stage }
 import ./views/timeline { Timeline }
+import ./views/tools { Adjustments, CutList }
 import ./views/tray { Tray }
 
 view Page() {
-  <div class="page dark">
+  <div class="page dark" on.keydown={commands.press(event)}>
     <header><h1>"Carve for " <em>"Next Week"</em></h1></header>
     <main>
-      <div class="tools"><Tray/></div>
+      <div class="tools"><Tray/><Adjustments/><CutList/></div>
       <section class="porch" aria-label="Your pumpkin"><Stage/><Timeline/></section>
       <section class="round">
         <h2>{workshop.round.name}</h2>
@@ -17,5 +20,6 @@ view Page() {
         <Easel/>
       </section>
     </main>
+    <tooltips.Tooltips/>
   </div>
 }

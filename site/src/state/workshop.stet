@@ -1,6 +1,8 @@
 // The pumpkin that's being carved, and every way to change it.
+import extra/undo { History }
+import ../rules/bench { Bench }
 import ../rules/contest
-import ../rules/cutters { Cutter }
+import ../rules/cutters { Cut, Cutter }
 import ../rules/geometry { Point }
 import ../rules/grip { Grip }
 import ../rules/judge
@@ -12,15 +14,20 @@ pub var bench = @round.bench_with(@round.first_cuts())
 // This is the bench as it was before the drag that's under way, if there is one.
 var settled = @bench
 pub var held_by: Grip? = none
+var history = History<Bench>.new(200)
+
+pub live can_undo = @history.can_undo()
+pub live can_redo = @history.can_redo()
 
 live cuts = @bench.cuts
 pub live carved = Pumpkin(@cuts)
 pub live portraits = @round.portraits()
 pub live marks = judge.marks(@carved, @portraits)
 
-// Ends a change, so that it stands.
+// Ends a change, so that it stands as one step to undo.
 pub fn settle() {
   @held_by = none
+  if @bench.cuts != @settled.cuts { @history.record(@settled) }
   @settled = @bench
 }
 
@@ -40,6 +47,51 @@ pub fn let_go() {
   settle()
 }
 
+pub fn select(index: Int) {
+  @bench.select(index)
+  settle()
+}
+
+pub fn stamp_in_middle() {
+  @bench.stamp(Point { x: 0.0, y: 0.0 })
+  settle()
+}
+
+// Moves, turns or sizes the cutter as part of a change that isn't over yet.
+pub fn try_pose(pose: Cut) { @bench.adjust(pose) }
+
+pub fn adjust(pose: Cut) {
+  try_pose(pose)
+  settle()
+}
+
+pub fn mirror() {
+  @bench.mirror()
+  settle()
+}
+
+pub fn remove() {
+  @bench.remove()
+  settle()
+}
+
+pub fn start_over() {
+  @bench = @round.bench_with(@round.first_cuts())
+  settle()
+}
+
+pub fn undo() {
+  settle()
+  @history.undo(edit @bench)
+  @settled = @bench
+}
+
+pub fn redo() {
+  settle()
+  @history.redo(edit @bench)
+  @settled = @bench
+}
+
 pub fn start_stamping(pointer: Point) {
   if @bench.is_full() { return let_go() }
   @bench.stamp(pointer)
@@ -47,13 +99,12 @@ pub fn start_stamping(pointer: Point) {
 }
 
 pub fn start_carrying(index: Int, pointer: Point) {
-  @bench.select(index)
-  settle()
+  select(index)
   @held_by = :carrying(@bench.hand.middle().minus(pointer))
 }
 
 pub fn start_turning() { @held_by = :turning }
 
 pub fn drag_to(pointer: Point) {
-  if @held_by is some(held) { @bench.adjust(held.dragged(@bench.hand, pointer)) }
+  if @held_by is some(held) { try_pose(held.dragged(@bench.hand, pointer)) }
 }

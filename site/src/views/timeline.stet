@@ -2,6 +2,7 @@
 import icons { Icon }
 import ../rules/mesh { last_day }
 import ../state/calendar
+import ../state/commands
 
 pub view Timeline() {
   <div class="timeline">
@@ -23,6 +24,7 @@ pub view Timeline() {
         max={last_day}
         value={calendar.day}
         on.input={calendar.go_to(value)}
+        on.keydown={commands.leave_arrows_alone(event)}
       />
       <ol aria-hidden="true">
         for day in 0..=last_day { <li>"{day}"</li> }

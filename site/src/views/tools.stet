@@ -1,0 +1,110 @@
+// The controls for the cutter in hand, and the list of cuts.
+import icons { Icon }
+import ../rules/cutters { Cut, half_turn, largest_size }
+import ../state/calendar
+import ../state/commands { Command, is_available, run }
+import ../state/workshop
+import ./tray { CutterIcon }
+
+pub view Adjustments() {
+  hand = workshop.bench.hand
+
+  <section>
+    <h2>
+      if workshop.bench.selected is none { "Next cut" } else { "This cut" }
+    </h2>
+    <label>
+      <span>"Turn"</span>
+      <input
+        type="range"
+        aria-label="Turn"
+        aria-valuetext="{hand.degrees()} degrees"
+        min={-half_turn}
+        max={half_turn}
+        value={hand.turn}
+        on.input={workshop.try_pose(Cut { ..workshop.bench.hand, turn: value })}
+        on.change={workshop.settle()}
+        on.keydown={commands.leave_arrows_alone(event)}
+      />
+      <span class="reading" id="turn">"{hand.degrees()}°"</span>
+    </label>
+    <label>
+      <span>"Size"</span>
+      <input
+        type="range"
+        aria-label="Size"
+        min="1"
+        max={largest_size}
+        value={hand.size}
+        on.input={workshop.try_pose(workshop.bench.hand.sized(value))}
+        on.change={workshop.settle()}
+        on.keydown={commands.leave_arrows_alone(event)}
+      />
+      <span class="reading" id="size">"{hand.size}"</span>
+    </label>
+    <div class="buttons">
+      <Tool command={:left}><Icon name={icons.arrow_left}/></Tool>
+      <Tool command={:up}><Icon name={icons.arrow_up}/></Tool>
+      <Tool command={:down}><Icon name={icons.arrow_down}/></Tool>
+      <Tool command={:right}><Icon name={icons.arrow_right}/></Tool>
+    </div>
+    <div class="buttons">
+      <Tool command={:mirror}><Icon name={icons.flip_horizontal_2}/>"Mirror"</Tool>
+      <Tool command={:remove}><Icon name={icons.eraser}/>"Remove"</Tool>
+    </div>
+  </section>
+}
+
+pub view CutList() {
+  bench = workshop.bench
+
+  <section>
+    <h2 id="cut-count">"Cuts: {bench.cuts.size} of {bench.limit}"</h2>
+    <div class="cuts">
+      // One loop draws the cuts and the free places, so a place keeps the focus once it's filled.
+      for index in 0..bench.limit {
+        cut = bench.cuts.get(index)
+        <button
+          class.free={cut is none}
+          aria-label={
+            if cut is some(made) {
+              "Cut {index + 1}: {made.cutter.name}"
+            } else {
+              "Make cut {index + 1}"
+            }
+          }
+          aria-pressed={bench.selected == index}
+          disabled={index > bench.cuts.size}
+          on.click={choose_place(index)}
+        >
+          if cut is some(made) {
+            <CutterIcon cutter={made.cutter}/>
+          } else if index == bench.cuts.size {
+            <Icon name={icons.plus}/>
+          }
+        </button>
+      }
+    </div>
+    <div class="buttons">
+      <Tool command={:undo}><Icon name={icons.undo_2}/></Tool>
+      <Tool command={:redo}><Icon name={icons.redo_2}/></Tool>
+      <Tool command={:start_over}>"Start over"</Tool>
+    </div>
+  </section>
+}
+
+fn choose_place(index: Int) {
+  calendar.go_to(0)
+  if index < workshop.bench.cuts.size { workshop.select(index) } else { workshop.stamp_in_middle() }
+}
+
+view Tool(command: Command, children: view()) {
+  <button
+    aria-label={command.label}
+    data-tip={command.label}
+    disabled={not is_available(command)}
+    on.click={run(command)}
+  >
+    children()
+  </button>
+}

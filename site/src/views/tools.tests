@@ -1,0 +1,98 @@
+import test_tabs { BrowserTab, css, open_tab }
+import ../helpers { click_at, drag, expect_openings, is_lit, marks_shown, point_to }
+
+with test_tabs
+
+fn readings(tab: BrowserTab) -> List<Text> { tab.texts(css(".reading")) }
+
+test "a round can be carved without a pointer" {
+  tab = open_tab("/")
+  tab.press_in("Make cut 3", "enter")
+  expect tab.is_focused("Cut 3: smile")
+  for _ in 0..17 { tab.press("down") }
+  for key in ["up", "left", "left", "right"] { tab.press(key) }
+  expect marks_shown(tab) != ["100% alike"]
+  tab.press("right")
+  expect marks_shown(tab) == ["100% alike"] and tab.is_visible("Cuts: 3 of 4")
+}
+
+test "the sliders and the keys turn and size the selected cut" {
+  tab = open_tab("/")
+  tab.click("Cut 2: triangle")
+  tab.type("Turn", "35")
+  tab.type("Size", "8")
+  expect readings(tab) == ["175°", "8"] and is_lit(tab, 40, -26)
+  for key in ["e", "e", "w", "w"] { tab.press(key) }
+  expect readings(tab) == ["-175°", "9"]
+  for key in ["q", "s"] { tab.press(key) }
+  expect readings(tab) == ["180°", "8"]
+  tab.click("Cut 1: triangle")
+  expect readings(tab) == ["0°", "5"]
+}
+
+test "a cutter can be turned before it's stamped" {
+  tab = open_tab("/")
+  tab.type("Turn", "36")
+  click_at(tab, 0, 20)
+  expect is_lit(tab, 30, 29) and not is_lit(tab, 30, 11)
+}
+
+test "the arrow keys in a slider don't also nudge the cut" {
+  tab = open_tab("/")
+  click_at(tab, 0, 16)
+  tab.press_in("Day", "right")
+  expect tab.value("Day") == "1" and marks_shown(tab) == ["100% alike"]
+  tab.press("d")
+  expect tab.value("Day") == "2"
+  tab.press_in("Size", "right")
+  tab.press("s")
+  expect marks_shown(tab) == ["100% alike"]
+}
+
+test "Mirror copies a cut across the face, and Remove takes it away" {
+  tab = open_tab("/")
+  expect tab.is_disabled("Mirror") and tab.is_disabled("Remove")
+  tab.click("Triangle")
+  click_at(tab, 40, 25)
+  tab.click("Mirror")
+  expect is_lit(tab, -44, 28) and tab.is_disabled("Mirror")
+  tab.click("Remove")
+  expect not is_lit(tab, -44, 28) and is_lit(tab, 44, 28)
+  click_at(tab, 40, 25)
+  tab.press("backspace")
+  expect_openings(tab, 2)
+}
+
+test "a whole drag is one step to undo, and selecting is none" {
+  tab = open_tab("/")
+  click_at(tab, 28, -18)
+  expect tab.is_disabled("Undo")
+  drag(tab, (28, -18), (28, 20))
+  tab.press("ctrl+z")
+  expect is_lit(tab, 32, -15) and not is_lit(tab, 32, 22) and tab.is_disabled("Undo")
+  tab.click("Redo")
+  expect is_lit(tab, 32, 22) and tab.is_disabled("Redo")
+}
+
+test "starting over can be undone" {
+  tab = open_tab("/")
+  expect tab.is_disabled("Start over")
+  click_at(tab, 0, 16)
+  tab.click("Start over")
+  expect_openings(tab, 2)
+  tab.click("Undo")
+  expect marks_shown(tab) == ["100% alike"]
+}
+
+test "Escape takes back a drag, and Delete ends one" {
+  key = each("escape", "delete")
+  tab = open_tab("/")
+  point_to(tab, 28, -18)
+  tab.pointer_down()
+  point_to(tab, 28, 20)
+  tab.press(key)
+  point_to(tab, -20, 20)
+  tab.pointer_up()
+  expect not is_lit(tab, 32, 22) and not is_lit(tab, -16, 22)
+  expect is_lit(tab, 32, -15) == (key == "escape")
+}
