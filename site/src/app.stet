@@ -3,6 +3,7 @@ import widgets/tooltips
 import ./state/commands
 import ./state/workshop
 import ./views/easel { Easel }
+import ./views/round_picker { RoundPicker }
 import ./views/stage { Stage }
 import ./views/timeline { Timeline }
 import ./views/tools { Adjustments, CutList }
@@ -10,7 +11,7 @@ import ./views/tray { Tray }
 
 view Page() {
   <div class="page dark" on.keydown={commands.press(event)}>
-    <header><h1>"Carve for " <em>"Next Week"</em></h1></header>
+    <header><h1>"Carve for " <em>"Next Week"</em></h1><RoundPicker/></header>
     <main>
       <div class="tools"><Tray/><Adjustments/><CutList/></div>
       <section class="porch" aria-label="Your pumpkin"><Stage/><Timeline/></section>

@@ -1,15 +1,17 @@
 // The pumpkin that's being carved, and every way to change it.
 import extra/undo { History }
 import ../rules/bench { Bench }
-import ../rules/contest
 import ../rules/cutters { Cut, Cutter }
 import ../rules/geometry { Point }
 import ../rules/grip { Grip }
 import ../rules/judge
 import ../rules/pumpkin { Pumpkin }
+import ../rules/round { Round }
+import ./address
+import ./saved
 
-pub var round = contest.rounds[0]
-pub var bench = @round.bench_with(@round.first_cuts())
+pub var round = address.requested_round()
+pub var bench = saved_bench(@round)
 
 // This is the bench as it was before the drag that's under way, if there is one.
 var settled = @bench
@@ -24,10 +26,30 @@ pub live carved = Pumpkin(@cuts)
 pub live portraits = @round.portraits()
 pub live marks = judge.marks(@carved, @portraits)
 
+fn saved_bench(which: Round) -> Bench { which.bench_with(saved.so_far.cuts_for(which)) }
+
+pub fn open(chosen: Round) {
+  @round = chosen
+  @bench = saved_bench(chosen)
+  @settled = @bench
+  @held_by = none
+  @history.clear()
+}
+
+// Takes up what another tab has carved in this round. Undo starts afresh, or it would erase that.
+pub fn catch_up() {
+  if saved_bench(@round).cuts != @settled.cuts { open(@round) }
+}
+
 // Ends a change, so that it stands as one step to undo.
 pub fn settle() {
   @held_by = none
   if @bench.cuts != @settled.cuts { @history.record(@settled) }
+  save()
+}
+
+fn save() {
+  if @bench.cuts != @settled.cuts { saved.keep_cuts(@round.id, @bench.cuts) }
   @settled = @bench
 }
 
@@ -83,13 +105,13 @@ pub fn start_over() {
 pub fn undo() {
   settle()
   @history.undo(edit @bench)
-  @settled = @bench
+  save()
 }
 
 pub fn redo() {
   settle()
   @history.redo(edit @bench)
-  @settled = @bench
+  save()
 }
 
 pub fn start_stamping(pointer: Point) {

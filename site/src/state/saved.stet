@@ -1,0 +1,11 @@
+// The player's progress, which the browser keeps and all of its tabs share.
+import storage
+import ../rules/cutters { Cut }
+import ../rules/progress { Progress }
+import ./workshop
+
+live slot = storage.slot("progress", Progress(), on.outside_change: workshop.catch_up())
+
+pub live so_far = @slot.value
+
+pub fn keep_cuts(id: Str, cuts: [Cut]) { @slot.change(it => it.keep_cuts(id, cuts)) }
