@@ -29,5 +29,12 @@ button:not(.primary, .ghost, .link, .plain) { border: 1px solid var(--edge); bac
 button:not(.primary, .ghost, .link, .plain, :disabled):hover { background: var(--edge); }
 
 .round { display: grid; gap: 0.6rem; }
-.round h2 { margin: 0; font-size: 1.45rem; }
+.round > h2 { margin: 0; font: 700 1.5rem/1.2 var(--font-heading); }
 .brief { margin: 0; font-size: 0.92rem; line-height: 1.4; color: #d5cde3; }
+
+.ribbon-yellow { --ribbon: #f2c744; }
+.ribbon-red { --ribbon: #f0685e; }
+.ribbon-blue { --ribbon: #62a5f7; }
+
+dialog { border: 1px solid var(--edge); background: var(--panel); }
+dialog::backdrop { background: rgb(8 5 16 / 0.2); backdrop-filter: none; }

@@ -8,6 +8,7 @@ import ./views/stage { Stage }
 import ./views/timeline { Timeline }
 import ./views/tools { Adjustments, CutList }
 import ./views/tray { Tray }
+import ./views/verdict { JudgesTable }
 
 view Page() {
   <div class="page dark" on.keydown={commands.press(event)}>
@@ -19,6 +20,7 @@ view Page() {
         <h2>{workshop.round.name}</h2>
         <p class="brief">{workshop.round.brief}</p>
         <Easel/>
+        <JudgesTable/>
       </section>
     </main>
     <tooltips.Tooltips/>

@@ -1,5 +1,6 @@
 // Ways for the page tests to touch and read the pumpkin, by places in grains.
-import test_tabs { BrowserTab, css }
+import test_tabs { BrowserTab, css, wait }
+import ./rules/cutters { Cut }
 
 // The stage is 220 grains wide, and the pumpkin's middle is 110 across and 90 down.
 fn on_stage(tab: BrowserTab, x: Int, y: Int) -> (F64, F64) {
@@ -43,3 +44,20 @@ pub fn expect_openings(tab: BrowserTab, count: Int) {
 }
 
 pub fn marks_shown(tab: BrowserTab) -> List<Text> { tab.texts(css(".mark")) }
+
+// Stamps each cut away from the others, and then drags it into place.
+pub fn carve(tab: BrowserTab, cuts: [Cut]) {
+  for cut in cuts {
+    tab.click(cut.cutter.label)
+    tab.type("Turn", "{cut.turn}")
+    tab.type("Size", "{cut.size}")
+    drag(tab, (0, -50), (cut.x, cut.y))
+  }
+}
+
+// Returns the verdict's heading.
+pub fn call_the_judge(tab: BrowserTab) -> Text {
+  tab.click("Call the judge")
+  wait(4s)
+  tab.texts(css(".verdict h2")).join("")
+}

@@ -39,6 +39,6 @@ pub fn paint_face_edge(pen: Pen) { dashed(pen, [face_edge], "rgb(255 255 255 / 0
 // The portrait is chalked on the pumpkin on the day that it's wanted.
 pub fn paint_portrait(pen: Pen, face: [Outline]) {
   trace(pen, face)
-  stroke(pen, "rgb(10 20 50 / 0.75)", 1.1)
-  dashed(pen, face, "#c4e4ff", 0.6)
+  stroke(pen, "rgb(20 50 110 / 0.55)", 0.8)
+  dashed(pen, face, "#c4e4ff", 0.5)
 }

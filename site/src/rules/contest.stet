@@ -46,3 +46,7 @@ pub const rounds: List<Round> = [
       + [Cut { cutter: :slot, y: 30, size: 7 }],
   },
 ]
+
+pub fn round_after(round: Round) -> Round? {
+  rounds.get(try rounds.find_where(it => it.id == round.id) + 1)
+}

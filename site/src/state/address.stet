@@ -3,6 +3,7 @@ import router
 import ../rules/contest { rounds }
 import ../rules/round { Round }
 import ./calendar
+import ./judging
 import ./workshop
 
 pub fn requested_round() -> Round {
@@ -18,6 +19,7 @@ task follow {
 
   requested = requested_round()
   if requested.id == workshop.round.id { return }
+  judging.dismiss()
   workshop.open(requested)
   calendar.jump_to(0)
 }

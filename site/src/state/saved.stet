@@ -1,6 +1,7 @@
 // The player's progress, which the browser keeps and all of its tabs share.
 import storage
 import ../rules/cutters { Cut }
+import ../rules/judge { Percent }
 import ../rules/progress { Progress }
 import ./workshop
 
@@ -9,3 +10,5 @@ live slot = storage.slot("progress", Progress(), on.outside_change: workshop.cat
 pub live so_far = @slot.value
 
 pub fn keep_cuts(id: Str, cuts: [Cut]) { @slot.change(it => it.keep_cuts(id, cuts)) }
+
+pub fn keep_score(id: Str, points: Percent) { @slot.change(it => it.keep_score(id, points)) }

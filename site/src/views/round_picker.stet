@@ -1,14 +1,19 @@
 // The row of rounds at the top of the page.
 import ../rules/contest { rounds }
+import ../rules/judge { ribbon_for }
 import ../state/address
+import ../state/saved
 import ../state/workshop
 
 pub view RoundPicker() {
   <nav aria-label="Rounds">
     for index, round in rounds {
+      won = ribbon_for(saved.so_far.best_in(round.id))
+      prize = if won is some(ribbon) { ", {ribbon.name} ribbon" } else { "" }
       <button
-        class="number"
-        aria-label="Round {index + 1}: {round.name}"
+        class="number ribbon-{won?.name else "none"}"
+        class.won={won is not none}
+        aria-label="Round {index + 1}: {round.name}{prize}"
         aria-current={round.id == workshop.round.id}
         data-tip={round.name}
         on.click={address.go_to(round)}

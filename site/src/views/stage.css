@@ -14,3 +14,5 @@ canvas { display: block; width: 100%; touch-action: none; }
   text-align: center;
   pointer-events: none;
 }
+
+.pinned { position: absolute; top: 3%; left: 3%; width: 9%; rotate: -8deg; pointer-events: none; }

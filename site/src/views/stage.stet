@@ -5,10 +5,13 @@ import ../paint/guides
 import ../paint/lantern
 import ../paint/scenery { frame }
 import ../rules/cutters { Cut }
+import ../rules/judge { ribbon_for }
 import ../rules/mesh { last_day }
 import ../state/calendar
+import ../state/judging
 import ../state/pointing
 import ../state/workshop
+import ./rosette { Rosette }
 
 live ghost: Cut? = ghost_cut()
 
@@ -78,6 +81,9 @@ pub view Stage() {
       on.pointercancel={pointing.interrupt(event)}
       on.pointerleave={pointing.leave()}
     ></canvas>
+    if ribbon_for(judging.best) is some(ribbon) {
+      <div class="pinned"><Rosette ribbon={ribbon}/></div>
+    }
     <p class="advice" role="status">{advice()}</p>
   </div>
 }

@@ -1,5 +1,6 @@
-label { display: grid; grid-template-columns: 2.2rem 1fr 2.6rem; align-items: center; gap: 0.3rem; margin: 0; min-height: 1.9rem; font-size: 0.85rem; }
-input { width: 100%; min-width: 0; margin: 0; }
+label { display: flex; align-items: center; gap: 0.3rem; margin: 0; min-height: 1.9rem; font-size: 0.85rem; }
+label span { flex: 0 0 2.3rem; }
+input { flex: 1; min-width: 0; margin: 0; }
 .reading { text-align: end; font-variant-numeric: tabular-nums; color: var(--candle); }
 
 .buttons { display: flex; gap: 0.4rem; margin-top: 0.4rem; }

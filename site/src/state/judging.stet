@@ -1,0 +1,35 @@
+// Calling the judge, who waits out the ten days and then gives a verdict.
+import ../rules/judge { Percent, score }
+import ../rules/mesh { Day, last_day }
+import ./calendar
+import ./saved
+import ./workshop
+
+pub data Verdict { marks: List<(Day, Percent)>, points: Percent }
+
+pub var verdict: Verdict? = none
+
+pub live best = saved.so_far.best_in(workshop.round.id)
+
+pub action call_the_judge() {
+  skip if running
+
+  entered = workshop.round.id
+  workshop.let_go()
+  calendar.play()
+  await until not calendar.play.running
+  await sleep(700ms)
+
+  // Going back to an earlier day, or to another round, withdraws the pumpkin.
+  if calendar.day == last_day and workshop.round.id == entered { give_verdict() }
+}
+
+fn give_verdict() {
+  points = score(workshop.marks)
+  saved.keep_score(workshop.round.id, points)
+  marks =
+    List.filled_by(workshop.marks.size, at => (workshop.portraits[at].day, workshop.marks[at]))
+  @verdict = Verdict { marks, points }
+}
+
+pub fn dismiss() { @verdict = none }

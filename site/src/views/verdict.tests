@@ -1,0 +1,67 @@
+import test_tabs { BrowserTab, css, open_tab, wait }
+import ../helpers { call_the_judge, carve, click_at, drag, marks_shown }
+import ../rules/contest { rounds }
+
+with test_tabs
+
+test "a perfect carving wins the blue ribbon on day 10, and leads to the next round" {
+  tab = open_tab("/")
+  tab.set_frame_rate(2)
+  click_at(tab, 0, 16)
+  expect tab.texts(css(".goal.reached")) == ["60", "75", "88"]
+  expect call_the_judge(tab) == "Blue ribbon"
+  expect tab.value("Day") == "10" and tab.texts(css(".verdict li")) == ["Day 10: 100%"]
+  tab.click("Next round")
+  expect tab.texts(css(".round h2")) == ["Forty Winks"] and tab.is_disabled("Call the judge")
+  expect tab.count(css(".pinned")) == 0
+  tab.reload()
+  expect tab.is_visible("Round 1: Old Faithful, blue ribbon")
+}
+
+test "a worse try wins nothing, and doesn't take a ribbon away" {
+  tab = open_tab("/")
+  tab.set_frame_rate(2)
+  click_at(tab, 1, 17)
+  expect tab.texts(css(".goal.reached")) == ["60", "75"]
+  expect call_the_judge(tab) == "Red ribbon"
+  expect tab.is_visible("The blue ribbon takes 88% on every portrait.")
+  tab.click("Keep carving")
+  drag(tab, (1, 17), (1, 36))
+  expect call_the_judge(tab) == "No ribbon this time" and not tab.is_visible("Next round")
+  tab.press("escape")
+  expect tab.name_of(css(".pinned svg")) == "Red ribbon"
+}
+
+test "with two portraits, the worse one decides" {
+  tab = open_tab("/?round=fair-weather-friend")
+  tab.set_frame_rate(2)
+  champion = rounds[3].champion
+
+  // Each wedge covers 397 square grains, and the grin 1,100, so the eyes are 41.9% of the face.
+  carve(tab, champion[..2])
+  expect marks_shown(tab)[0] is "41% alike" | "42% alike"
+
+  carve(tab, [champion[2].moved_to(0, 35)])
+  expect call_the_judge(tab) == "No ribbon this time"
+  expect tab.texts(css(".verdict li")) == ["First night: 75%", "Day 10: 57%"]
+}
+
+test "pausing, or leaving the round, withdraws the pumpkin" {
+  tab = open_tab("/")
+  tab.set_frame_rate(2)
+  click_at(tab, 0, 16)
+  tab.click("Call the judge")
+  wait(1s)
+  tab.click(each("Pause", "Round 2: Forty Winks"))
+  wait(5s)
+  expect tab.count(css(".verdict")) == 0 and tab.count(css(".won")) == 0
+}
+
+test "going Back closes the verdict" {
+  tab = open_tab("/?round=forty-winks")
+  tab.set_frame_rate(2)
+  tab.click("Round 1: Old Faithful")
+  _ = call_the_judge(tab)
+  tab.back()
+  expect tab.count(css(".verdict")) == 0
+}
