@@ -33,8 +33,8 @@ pub const rounds: List<Round> = [
     id: "fair-weather-friend",
     name: "Fair-Weather Friend",
     brief: "A grin on the first night and a scowl on the last, from the same cuts. The judge goes by the worse of the two.",
-    champion: pair(Cut { cutter: :wedge, x: 26, y: -14, turn: -4 })
-      + [Cut { cutter: :grin, y: 32 }],
+    champion: pair(Cut { cutter: :wedge, x: 26, y: -11, turn: -5 })
+      + [Cut { cutter: :grin, y: 36 }],
     days: [0, 10],
   },
   Round {
@@ -44,6 +44,31 @@ pub const rounds: List<Round> = [
     champion: pair(Cut { cutter: :circle, x: 32, y: -24, size: 4 })
       + pair(Cut { cutter: :slot, x: 12, y: 12, turn: 11, size: 6 })
       + [Cut { cutter: :slot, y: 30, size: 7 }],
+  },
+  Round {
+    id: "sweet-tooth",
+    name: "Sweet Tooth",
+    brief: "The judge looks in twice: once to see it leer, and again to see the toothache set in.",
+    champion: pair(Cut { cutter: :leaf, x: 27, y: -16, turn: -6 })
+      + [Cut { cutter: :triangle, y: 4, size: 2 }, Cut { cutter: :fangs, y: 32, size: 6 }],
+    days: [4, 10],
+  },
+  Round {
+    id: "the-colonel",
+    name: "The Colonel",
+    brief: "Every cut weakens the shell above it, so the eyes will shift when you add the mustache. Work from the bottom up.",
+    champion: pair(Cut { cutter: :leaf, x: 24, y: 28, turn: -3, size: 8 })
+      + pair(Cut { cutter: :circle, x: 23, y: -10, size: 4 })
+      + pair(Cut { cutter: :slot, x: 26, y: -32, turn: -5, size: 4 }),
+  },
+  Round {
+    id: "two-faced",
+    name: "Two-Faced",
+    brief: "Copy this grin exactly, and it won't sag into that scowl. Something will have to prop up the lip.",
+    champion: pair(Cut { cutter: :slot, x: 32, y: 28, turn: -2, size: 7 })
+      + pair(Cut { cutter: :triangle, x: 26, y: -16, turn: -20 }),
+    days: [0, 10],
+    decoys: pair(Cut { cutter: :slot, x: 26, y: 29, turn: -2, size: 7 }),
   },
 ]
 

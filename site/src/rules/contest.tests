@@ -1,3 +1,4 @@
+import ./geometry { Outline }
 import ./judge { Portrait, marks, score }
 import ./pumpkin { Pumpkin }
 
@@ -41,5 +42,29 @@ test "tracing the last portrait onto a fresh pumpkin wins nothing" {
 test "a hand that slips by a grain still wins a ribbon" {
   for round in rounds {
     expect score_of(round, round.champion.map(cut => cut.moved_to(cut.x + 1, cut.y + 1))) >= 60
+  }
+}
+
+test "an exact copy of a first night that has decoys misses the blue ribbon" {
+  tricks = rounds.filter(round => not round.decoys.is_empty())
+  expect not tricks.is_empty()
+  for round in tricks {
+    day_marks = marks(Pumpkin(round.champion + round.decoys), round.portraits())
+    expect day_marks[0] == 100 and day_marks[1] < 88
+  }
+}
+
+// Halfway between the lips, at this distance across.
+fn mouth_height(face: [Outline], x: F64) -> F64 {
+  edges = face.flat_map(outline => outline.filter(point => (point.x - x).abs() < 1.0))
+  lips = edges.map(point => point.y).filter(y => y > 20.0)
+  ((lips.min() else panic("no mouth")) + (lips.max() else panic("no mouth"))) / 2.0
+}
+
+test "a grin's corners are up on the first night, and down on the last" {
+  for round in rounds.filter(round => round.days == [0, 10]) {
+    [first, last] = round.portraits() else panic("two portraits")
+    expect mouth_height(first.face, 42.0) < mouth_height(first.face, 10.0) - 4.0
+    expect mouth_height(last.face, 42.0) > mouth_height(last.face, 10.0) + 2.0
   }
 }

@@ -15,11 +15,16 @@ pub data Round {
   days: List<Day> = [last_day],
   // The round begins with this many of the champion's cuts already made.
   head_start: Size = 0,
+  // The first night's portrait also has these cuts, which would spoil the later face. So the round
+  // can't be won outright by tracing that portrait.
+  decoys: List<Cut> = [],
 }
 
 pub fn Round.portraits(self) -> List<Portrait> {
-  sitter = Pumpkin(@champion)
-  @days.map(day => Portrait { day, face: sitter.face_on(day) })
+  @days.map(day => {
+    sitter = Pumpkin(if day == 0 { @champion + @decoys } else { @champion })
+    Portrait { day, face: sitter.face_on(day) }
+  })
 }
 
 // The player gets the cutters that the champion used, and one cut to spare.

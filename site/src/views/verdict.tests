@@ -41,9 +41,9 @@ test "with two portraits, the worse one decides" {
   carve(tab, champion[..2])
   expect marks_shown(tab)[0] is "41% alike" | "42% alike"
 
-  carve(tab, [champion[2].moved_to(0, 35)])
+  carve(tab, [champion[2].moved_to(0, 39)])
   expect call_the_judge(tab) == "No ribbon this time"
-  expect tab.texts(css(".verdict li")) == ["First night: 75%", "Day 10: 57%"]
+  expect tab.texts(css(".verdict li")) == ["First night: 75%", "Day 10: 58%"]
 }
 
 test "pausing, or leaving the round, withdraws the pumpkin" {
