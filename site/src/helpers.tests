@@ -1,5 +1,5 @@
 // Ways for the page tests to touch and read the pumpkin, by places in grains.
-import test_tabs { BrowserTab, css, wait }
+import test_tabs { BrowserTab, TestColor, css, wait }
 import ./rules/cutters { Cut }
 
 // The stage is 220 grains wide, and the pumpkin's middle is 110 across and 90 down.
@@ -8,11 +8,20 @@ fn on_stage(tab: BrowserTab, x: Int, y: Int) -> (F64, F64) {
   (F64(x + 110) * scale, F64(y + 90) * scale)
 }
 
+pub fn color_at(tab: BrowserTab, x: Int, y: Int) -> TestColor {
+  (across, down) = on_stage(tab, x, y)
+  tab.color_at(css("#stage"), across, down)
+}
+
 // Whether candlelight shows at this place.
 pub fn is_lit(tab: BrowserTab, x: Int, y: Int) -> Bool {
-  (across, down) = on_stage(tab, x, y)
-  color = tab.color_at(css("#stage"), across, down)
+  color = color_at(tab, x, y)
   color.r > 250 and color.g > 170
+}
+
+pub fn is_orange(tab: BrowserTab, x: Int, y: Int) -> Bool {
+  color = color_at(tab, x, y)
+  color.r > 180 and color.g < 130 and color.b < 40
 }
 
 pub fn point_to(tab: BrowserTab, x: Int, y: Int) {

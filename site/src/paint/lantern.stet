@@ -1,7 +1,7 @@
 // The pumpkin itself. Everything on it is laid out on the fresh shell, and moved by the sag.
 import browser
 import random
-import ../rules/geometry { Outline, Point, mix, oval }
+import ../rules/geometry { Outline, Point, middle_of, mix, oval }
 import ../rules/mesh { Sag }
 import ./drawing { Pen, bands, dot, fill, line, points, rings, stroke, trace }
 
@@ -119,4 +119,14 @@ fn paint_openings(pen: Pen, face: [Outline], age: F64) {
   pen.fill_style = rings(pen, Point { x: 0.0, y: 30.0 }, 85.0, ["#fffbe0", "#fff0a0", "#ffd75e"])
   pen.fill()
   pen.restore()
+}
+
+// A piece that was cut off so many seconds ago, and is tipping over as it falls.
+pub fn paint_falling(pen: Pen, piece: Outline, seconds: F64) {
+  middle = middle_of(piece)
+  drop = Point { x: 14.0 * seconds, y: 300.0 * seconds * seconds }
+  degrees = (110.0 * seconds).to_int_clamped()
+  outline = piece.map(point => point.minus(middle).turned(degrees).plus(middle).plus(drop))
+  fill(pen, [outline], skin(0.0, 45.0))
+  stroke(pen, "#f7b23b", 0.9)
 }

@@ -68,3 +68,8 @@ pub fn bounds(outline: [Point]) -> (Point, Point) {
 
   (low, high)
 }
+
+pub fn middle_of(outline: [Point]) -> Point {
+  (low, high) = bounds(outline)
+  low.plus(high).times(0.5)
+}

@@ -1,6 +1,6 @@
 // A carved pumpkin, with all of its days.
 import ./cutters { Cut }
-import ./geometry { Outline }
+import ./geometry { Outline, middle_of }
 import ./mesh { Day, Sag, age, last_day }
 import ./shell { Shell }
 import ./tracing
@@ -34,6 +34,12 @@ pub fn Pumpkin.face_under(self, sag: Sag) -> List<Outline> {
 pub fn Pumpkin.sag_at(self, time: F64) -> Sag {
   day = time.floor().to_int_clamped(0, last_day)
   if day == last_day { @sags[day] } else { @sags[day].toward(@sags[day + 1], time - F64(day)) }
+}
+
+// A piece that's about where one had already dropped is taken to be the same one.
+pub fn Pumpkin.pieces_dropped_since(self, earlier: Pumpkin) -> List<Outline> {
+  gone = earlier.dropped_pieces.map(piece => middle_of(piece))
+  @dropped_pieces.filter(piece => gone.all(place => place.minus(middle_of(piece)).length() > 8.0))
 }
 
 // The same cuts give the same face on the same day, in whatever order they're made, and however

@@ -1,4 +1,5 @@
 import ./geometry { bounds }
+import ./shell { ring }
 
 test "the order of the cuts doesn't matter, and nor does cutting twice" (a: Cut, b: Cut, c: Cut) {
   expect Pumpkin([a, b, c]).face_on(7) == Pumpkin([c, a, b, a]).face_on(7)
@@ -15,4 +16,12 @@ test "by the last day an eye has sunk, and is more shut" {
 test "on a whole day, the face that's drawn is the face that's judged" (cut: Cut, day: Day) {
   pumpkin = Pumpkin([cut])
   expect pumpkin.face_under(pumpkin.sag_at(F64(day))) == pumpkin.face_on(day)
+}
+
+test "a piece is newly dropped when it's cut free, and not when its hole is changed" {
+  (hanging, free) = (Pumpkin(ring[..3]), Pumpkin(ring))
+  widened = Pumpkin(ring[..3] + [ring[3].moved_to(17, 0)])
+  expect free.pieces_dropped_since(hanging) == free.dropped_pieces
+  expect free.dropped_pieces.size == 1 and widened.dropped_pieces.size == 1
+  expect widened.pieces_dropped_since(free).is_empty()
 }

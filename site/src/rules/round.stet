@@ -21,9 +21,10 @@ pub data Round {
 }
 
 pub fn Round.portraits(self) -> List<Portrait> {
-  @days.map(day => {
-    sitter = Pumpkin(if day == 0 { @champion + @decoys } else { @champion })
-    Portrait { day, face: sitter.face_on(day) }
+  (first, later) = (Pumpkin(@champion + @decoys), Pumpkin(@champion))
+  @days.map(day => Portrait {
+    day,
+    face: if day == 0 { first.face_on(0) } else { later.face_on(day) },
   })
 }
 

@@ -1,7 +1,7 @@
 import ./grid { place_of }
 
 // Four slots round a square of shell, whose middle is at the origin.
-pub const frame: List<Cut> = [
+pub const ring: List<Cut> = [
   Cut { cutter: :slot, y: -15 },
   Cut { cutter: :slot, y: 15 },
   Cut { cutter: :slot, x: -15, turn: 18 },
@@ -17,8 +17,8 @@ expect open_count(Shell([Cut { cutter: :slot }])) == 43 * 7
 
 test "a piece stays while one side holds it, and falls when that's cut" {
   middle = grain_at(0, 0)
-  expect Shell(frame[..3]).is_held[middle] and Shell(frame[..3]).solidity(middle) == 1.0
-  shell = Shell(frame)
+  expect Shell(ring[..3]).is_held[middle] and Shell(ring[..3]).solidity(middle) == 1.0
+  shell = Shell(ring)
   expect shell.has_dropped(middle) and shell.solidity(middle) == 0.0
   expect List.filled_by(grain_count, grain => shell.has_dropped(grain)).count(it => it) == 23 * 23
 }

@@ -1,6 +1,6 @@
 import ./cutters { Cut }
 import ./geometry { bounds, depth_inside }
-import ./shell { frame }
+import ./shell { ring }
 
 expect openings(Shell([])).is_empty()
 
@@ -11,8 +11,8 @@ test "a circle's opening is round" {
   }
 }
 
-test "a frame leaves one opening, and drops the square inside it" {
-  shell = Shell(frame)
+test "a ring leaves one opening, and drops the square inside it" {
+  shell = Shell(ring)
   expect openings(shell).size == 1
   [piece] = dropped_pieces(shell) else panic("one piece")
   (low, high) = bounds(piece)

@@ -8,6 +8,7 @@ import ../rules/cutters { Cut }
 import ../rules/judge { ribbon_for }
 import ../rules/mesh { last_day }
 import ../state/calendar
+import ../state/debris
 import ../state/judging
 import ../state/pointing
 import ../state/workshop
@@ -51,6 +52,7 @@ fn paint(canvas: HTMLCanvasElement) {
   }
 
   if calendar.shown_day == 0.0 { paint_tools(pen) }
+  for piece in debris.pieces { lantern.paint_falling(pen, piece, debris.seconds) }
 }
 
 fn paint_tools(pen: Pen) {
@@ -61,7 +63,13 @@ fn paint_tools(pen: Pen) {
 
 pub view Stage() {
   task repaint {
-    restart on workshop.round, workshop.bench, workshop.held_by, @ghost, calendar.shown_day
+    restart on workshop.round,
+      workshop.bench,
+      workshop.held_by,
+      @ghost,
+      calendar.shown_day,
+      debris.pieces,
+      debris.seconds
 
     await next_draw()
     paint(document.element("canvas#stage"))

@@ -1,5 +1,6 @@
 import test_tabs { BrowserTab, css, open_blank_tab, open_tab, wait }
-import ../helpers { click_at, drag, expect_openings, is_lit, slide_to, touch_at }
+import ../helpers { carve, click_at, drag, expect_openings, is_lit, is_orange, slide_to, touch_at }
+import ../rules/shell { ring }
 
 with test_tabs
 
@@ -71,4 +72,20 @@ test "a second finger neither cuts nor steals the drag" {
   tab.finger_up()
   expect is_lit(tab, 32, 22) and not is_lit(tab, -26, 30)
   expect_openings(tab, 2)
+}
+
+test "a piece that's cut off falls out, and comes back if the cut is undone" {
+  tab = open_tab("/?round=the-howl")
+  tab.set_frame_rate(10)
+  carve(tab, ring[..3])
+  expect not is_lit(tab, -3, 3)
+
+  // The piece is seen tumbling past the chin, and then it's gone.
+  carve(tab, ring[3..])
+  wait(500ms)
+  expect is_lit(tab, -3, 3) and is_orange(tab, 7, 75)
+  wait(1s)
+  expect is_lit(tab, -3, 3) and not is_orange(tab, 7, 75)
+  tab.click("Undo")
+  expect not is_lit(tab, -3, 3)
 }
