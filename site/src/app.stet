@@ -3,6 +3,7 @@ import widgets/tooltips
 import ./state/commands
 import ./state/workshop
 import ./views/easel { Easel }
+import ./views/help { Help }
 import ./views/round_picker { RoundPicker }
 import ./views/stage { Stage }
 import ./views/timeline { Timeline }
@@ -12,7 +13,7 @@ import ./views/verdict { JudgesTable }
 
 view Page() {
   <div class="page dark" on.keydown={commands.press(event)}>
-    <header><h1>"Carve for " <em>"Next Week"</em></h1><RoundPicker/></header>
+    <header><h1>"Carve for " <em>"Next Week"</em></h1><RoundPicker/><Help/></header>
     <main>
       <div class="tools"><Tray/><Adjustments/><CutList/></div>
       <section class="porch" aria-label="Your pumpkin"><Stage/><Timeline/></section>

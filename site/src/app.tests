@@ -29,3 +29,12 @@ test "the days play through to the last, unless they're paused" {
   wait(4s)
   expect tab.value("Day") == "10" and tab.is_visible("Play the ten days")
 }
+
+test "the help lists the keys, which do nothing while it's open" {
+  tab = open_tab("/")
+  tab.click("How to play")
+  expect tab.has_text(css("dialog"), "Nudge left")
+  tab.press("d")
+  tab.click("Back to the pumpkin")
+  expect tab.count(css("dialog")) == 0 and tab.value("Day") == "0"
+}

@@ -42,3 +42,9 @@ pub fn paint_portrait(pen: Pen, face: [Outline]) {
   stroke(pen, "rgb(20 50 110 / 0.55)", 0.8)
   dashed(pen, face, "#c4e4ff", 0.5)
 }
+
+pub fn paint_hint(pen: Pen, cut: Cut) {
+  fill(pen, [cut.outline()], "rgb(140 255 170 / 0.25)")
+  stroke(pen, shadow, 1.1)
+  dashed(pen, [cut.outline()], "#a6ffbe", 0.6)
+}

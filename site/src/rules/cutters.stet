@@ -103,3 +103,14 @@ pub fn Cut.sized(self, size: Int) -> Cut { Cut { ..self, size: size.clamp(1, lar
 
 // The same cut on the other side of the face.
 pub fn Cut.mirrored(self) -> Cut { Cut { ..self, x: -@x }.turned_to(-@turn) }
+
+// Some cutters leave the same hole at several turns.
+pub fn Cut.is_same_hole(self, other: Cut) -> Bool {
+  notches = match @cutter {
+    :circle => 1
+    :leaf | :slot => half_turn
+    else => 2 * half_turn
+  }
+
+  Cut { ..self, turn: other.turn } == other and (@turn - other.turn) % notches == 0
+}

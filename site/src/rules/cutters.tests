@@ -21,3 +21,7 @@ const circle = Cut { cutter: :circle }
 expect circle.moved_to(500, -500) == Cut { cutter: :circle, x: 54, y: -40 }
 expect [-37, -36, 36, 37, 72].map(notches => circle.turned_to(notches).turn) == [35, 36, 36, -35, 0]
 expect [0, 4, 10].map(size => circle.sized(size).size) == [1, 4, 9]
+
+expect circle.is_same_hole(circle.turned_to(7)) and not circle.is_same_hole(circle.sized(6))
+expect Cut { cutter: :slot, turn: -2 }.is_same_hole(Cut { cutter: :slot, turn: 34 })
+expect not Cut { cutter: :moon, turn: -2 }.is_same_hole(Cut { cutter: :moon, turn: 34 })

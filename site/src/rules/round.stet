@@ -38,3 +38,8 @@ pub fn Round.cut_limit(self) -> Size { @champion.size + 1 }
 pub fn Round.bench_with(self, cuts: [Cut]) -> Bench { Bench(@cutters(), @cut_limit(), cuts) }
 
 pub fn Round.first_cuts(self) -> List<Cut> { @champion[..@head_start] }
+
+// The first of the champion's cuts that this carving hasn't made.
+pub fn Round.next_hint(self, cuts: [Cut]) -> Cut? {
+  @champion.first_where(wanted => not cuts.any(cut => cut.is_same_hole(wanted)))
+}

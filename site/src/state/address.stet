@@ -3,6 +3,7 @@ import router
 import ../rules/contest { rounds }
 import ../rules/round { Round }
 import ./calendar
+import ./hints
 import ./judging
 import ./workshop
 
@@ -20,6 +21,7 @@ task follow {
   requested = requested_round()
   if requested.id == workshop.round.id { return }
   judging.dismiss()
+  hints.forget()
   workshop.open(requested)
   calendar.jump_to(0)
 }

@@ -9,6 +9,7 @@ import ../rules/judge { ribbon_for }
 import ../rules/mesh { last_day }
 import ../state/calendar
 import ../state/debris
+import ../state/hints
 import ../state/judging
 import ../state/pointing
 import ../state/workshop
@@ -36,6 +37,10 @@ fn advice() -> Text {
     return "Only a fresh pumpkin can be cut. Click it to go back."
   }
 
+  if hints.shown is some(cut) {
+    return "Fill the green outline: a {cut.cutter.name}, size {cut.size}, turned {cut.degrees()}°."
+  }
+
   if bench.selected is not none { return "Drag the cut to move it, or its knob to turn it." }
   if bench.is_full() { return "You have no cuts left. Move one, or remove it." }
   "Click the pumpkin to stamp a {bench.hand.cutter.name}."
@@ -57,6 +62,7 @@ fn paint(canvas: HTMLCanvasElement) {
 
 fn paint_tools(pen: Pen) {
   if @ghost is not none or workshop.held_by is not none { guides.paint_face_edge(pen) }
+  if hints.shown is some(cut) { guides.paint_hint(pen, cut) }
   if @ghost is some(cut) { guides.paint_ghost(pen, cut) }
   if workshop.bench.selected is not none { guides.paint_cutter(pen, workshop.bench.hand) }
 }
@@ -66,8 +72,9 @@ pub view Stage() {
     restart on workshop.round,
       workshop.bench,
       workshop.held_by,
-      @ghost,
       calendar.shown_day,
+      @ghost,
+      hints.shown,
       debris.pieces,
       debris.seconds
 

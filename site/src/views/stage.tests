@@ -89,3 +89,18 @@ test "a piece that's cut off falls out, and comes back if the cut is undone" {
   tab.click("Undo")
   expect not is_lit(tab, -3, 3)
 }
+
+test "a hint outlines one missing cut, until it's made" {
+  tab = open_tab("/?round=the-charmer")
+  carve(tab, [Cut { cutter: :circle, x: -26, y: -16, turn: 9, size: 6 }])
+  expect is_orange(tab, 28, -20)
+  tab.type("Day", "5")
+  tab.click("Hint")
+  wait(1s)
+  expect tab.texts(css(".advice")) == ["Fill the green outline: a moon, size 5, turned 170°."]
+  expect not is_orange(tab, 28, -20) and tab.is_disabled("Hint")
+
+  carve(tab, [Cut { cutter: :moon, x: 28, y: -20, turn: 34 }])
+  expect tab.texts(css(".advice")) == ["Drag the cut to move it, or its knob to turn it."]
+  expect tab.is_enabled("Hint")
+}

@@ -17,7 +17,9 @@
 }
 
 .goal.reached { background: var(--ribbon); color: var(--night); }
-button.primary { justify-content: center; min-height: 2.6rem; font-size: 1rem; }
+.choices { display: flex; gap: 0.5rem; }
+.choices button { justify-content: center; min-height: 2.6rem; }
+.choices .primary { flex: 1; font-weight: 600; }
 
 .verdict { width: 21rem; text-align: center; }
 .verdict h2 { margin: 0; font: 700 1.6rem var(--font-heading); }
@@ -28,7 +30,7 @@ ul { display: flex; justify-content: center; gap: 1.2rem; margin: 0.8rem 0; padd
 li { margin: 0; }
 b { color: var(--candle); }
 footer { display: flex; justify-content: center; gap: 0.5rem; margin-top: 1rem; }
-footer button, footer button.primary { flex: 1; justify-content: center; min-height: 2.4rem; font-size: 0.95rem; }
+footer button { flex: 1; justify-content: center; min-height: 2.4rem; font-size: 0.95rem; }
 
 /* On a wide screen, the verdict stands aside so that the pumpkin can still be seen. */
 @media (min-width: 70rem) {

@@ -5,6 +5,7 @@ import ../rules/contest
 import ../rules/judge { Ribbon, ribbon_for, score }
 import ../state/address
 import ../state/calendar
+import ../state/hints
 import ../state/judging { Verdict }
 import ../state/workshop
 import ./rosette { Rosette }
@@ -25,15 +26,21 @@ pub view JudgesTable() {
       </span>
     }
   </div>
-  <button
-    class="primary"
-    aria-busy={judging.call_the_judge.running}
-    disabled={workshop.bench.cuts.is_empty()}
-    on.click={judging.call_the_judge()}
-  >
-    <Icon name={icons.award}/>
-    "Call the judge"
-  </button>
+  <div class="choices">
+    <button disabled={hints.next is none or hints.shown is not none} on.click={hints.ask()}>
+      <Icon name={icons.lightbulb}/>
+      "Hint"
+    </button>
+    <button
+      class="primary"
+      aria-busy={judging.call_the_judge.running}
+      disabled={workshop.bench.cuts.is_empty()}
+      on.click={judging.call_the_judge()}
+    >
+      <Icon name={icons.award}/>
+      "Call the judge"
+    </button>
+  </div>
   if judging.verdict is some(verdict) { <Announcement verdict={verdict}/> }
 }
 

@@ -1,0 +1,43 @@
+// How to play.
+import icons { Icon }
+import widgets/dialog
+import widgets/shortcuts
+import ../state/commands
+
+pub view Help() {
+  var is_open = false
+
+  <button class="icon" aria-label="How to play" data-tip="How to play" on.click={@is_open = true}>
+    <Icon name={icons.circle_question_mark}/>
+  </button>
+  if @is_open {
+    <dialog.Dialog class="help" aria-label="How to play" on.close={@is_open = false}>
+      <h2>"The judge comes in ten days"</h2>
+      <div class="parts">
+        <div>
+          <p>
+            "Carve a fresh pumpkin so that its face matches the portrait "
+            <em>"after"</em>
+            " it has sagged."
+          </p>
+          <ol>
+            <li>"Choose a cutter, and click the pumpkin to stamp it."</li>
+            <li>"Drag the cut to move it, and drag its knob to turn it."</li>
+            <li>"Slide through the days to see what becomes of it."</li>
+            <li>"Call the judge when the portraits have turned gold."</li>
+          </ol>
+          <p>
+            "The shell slumps most where it has least support: above wide cuts, and out at the cheeks. A piece that's cut off from the rest falls out at once."
+          </p>
+          <p>
+            "The judge looks only at the openings, and only on the portraits' days. Your mark is the area that's open in both faces, out of all that's open in either."
+          </p>
+        </div>
+        <shortcuts.Sheet commands={commands.keyed}/>
+      </div>
+      <footer>
+        <button class="primary" on.click={@is_open = false}>"Back to the pumpkin"</button>
+      </footer>
+    </dialog.Dialog>
+  }
+}
