@@ -1,7 +1,9 @@
 // Carve for Next Week: cut a pumpkin now, so that it matches a portrait once it has sagged.
+import widgets/toasts
 import widgets/tooltips
 import ./state/commands
 import ./state/workshop
+import ./views/dare_maker { DareMaker }
 import ./views/easel { Easel }
 import ./views/help { Help }
 import ./views/round_picker { RoundPicker }
@@ -20,10 +22,15 @@ view Page() {
       <section class="round">
         <h2>{workshop.round.name}</h2>
         <p class="brief">{workshop.round.brief}</p>
-        <Easel/>
-        <JudgesTable/>
+        if workshop.round.is_free() {
+          <DareMaker/>
+        } else {
+          <Easel/>
+          <JudgesTable/>
+        }
       </section>
     </main>
     <tooltips.Tooltips/>
+    <toasts.ToastList/>
   </div>
 }

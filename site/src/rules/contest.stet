@@ -72,6 +72,16 @@ pub const rounds: List<Round> = [
   },
 ]
 
+pub const own_patch = Round {
+  id: "own-patch",
+  name: "Your Own Patch",
+  brief: "Every cutter, and no judge. Carve what you like, and then dare a friend to match what it becomes.",
+  champion: [],
+  days: [],
+}
+
+// The last round leads on to the player's own patch, and a dare leads nowhere.
 pub fn round_after(round: Round) -> Round? {
-  rounds.get(try rounds.find_where(it => it.id == round.id) + 1)
+  index = try rounds.find_where(it => it.id == round.id)
+  rounds.get(index + 1) else own_patch
 }

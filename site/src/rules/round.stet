@@ -5,6 +5,8 @@ import ./judge { Portrait }
 import ./mesh { Day, last_day }
 import ./pumpkin { Pumpkin }
 
+pub const free_cut_limit = 12
+
 // The portraits are drawn from a real carving, the champion's, so every round can be won.
 pub data Round {
   // Saved work is filed under this, so it mustn't change.
@@ -20,6 +22,9 @@ pub data Round {
   decoys: List<Cut> = [],
 }
 
+// A round with no portraits is for carving whatever one likes.
+pub fn Round.is_free(self) -> Bool { @days.is_empty() }
+
 pub fn Round.portraits(self) -> List<Portrait> {
   (first, later) = (Pumpkin(@champion + @decoys), Pumpkin(@champion))
   @days.map(day => Portrait {
@@ -30,10 +35,12 @@ pub fn Round.portraits(self) -> List<Portrait> {
 
 // The player gets the cutters that the champion used, and one cut to spare.
 pub fn Round.cutters(self) -> List<Cutter> {
-  Cutter.all.filter(cutter => @champion.any(cut => cut.cutter == cutter))
+  Cutter.all.filter(cutter => @is_free() or @champion.any(cut => cut.cutter == cutter))
 }
 
-pub fn Round.cut_limit(self) -> Size { @champion.size + 1 }
+pub fn Round.cut_limit(self) -> Size {
+  if @is_free() { free_cut_limit } else { @champion.size + 1 }
+}
 
 pub fn Round.bench_with(self, cuts: [Cut]) -> Bench { Bench(@cutters(), @cut_limit(), cuts) }
 

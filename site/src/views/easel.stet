@@ -18,7 +18,7 @@ pub view Easel() {
   </ul>
 }
 
-view PortraitCard(portrait: Portrait, mark: Percent) {
+pub view PortraitCard(portrait: Portrait, mark: Percent?) {
   var surface: HTMLCanvasElement? = none
 
   task repaint {
@@ -44,6 +44,6 @@ view PortraitCard(portrait: Portrait, mark: Percent) {
       on.mount={@surface = element}
     ></canvas>
     <span class="day">{calendar.name_of(portrait.day)}</span>
-    <span class="mark">"{mark}% alike"</span>
+    if mark is some(percent) { <span class="mark">"{percent}% alike"</span> }
   </button>
 }

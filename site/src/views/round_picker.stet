@@ -1,5 +1,5 @@
 // The row of rounds at the top of the page.
-import ../rules/contest { rounds }
+import ../rules/contest { own_patch, rounds }
 import ../rules/judge { ribbon_for }
 import ../state/address
 import ../state/saved
@@ -21,5 +21,12 @@ pub view RoundPicker() {
         "{index + 1}"
       </button>
     }
+    <button
+      class="own"
+      aria-current={workshop.round.id == own_patch.id}
+      on.click={address.go_to(own_patch)}
+    >
+      "Carve your own"
+    </button>
   </nav>
 }

@@ -84,7 +84,7 @@ view Announcement(verdict: Verdict) {
             address.go_to(next)
           }
         >
-          "Next round"
+          if next.is_free() { "Carve your own" } else { "Next round" }
         </button>
       }
     </footer>

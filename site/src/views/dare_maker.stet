@@ -1,0 +1,37 @@
+// The link that dares a friend to match a carving of one's own.
+import browser
+import icons { Icon }
+import widgets/toasts
+import ../rules/dare
+import ../rules/judge { Portrait }
+import ../rules/mesh { last_day }
+import ../state/workshop
+import ./easel { PortraitCard }
+
+action copy_link(link: Text) {
+  skip if running
+
+  if await Clipboard.write(link) {
+    toasts.show("The link is copied. Send it to a friend.", kind: :success)
+  } else {
+    toasts.show("This browser wouldn't copy the link, so copy it from the box.", kind: :error)
+  }
+}
+
+pub view DareMaker() {
+  var home = "{window.location.origin}{window.location.pathname}"
+  live link = "{@home}?dare={dare.code_for(workshop.bench.cuts)}"
+
+  <PortraitCard
+    portrait={Portrait { day: last_day, face: workshop.carved.face_on(last_day) }}
+    mark={none}
+  />
+  if workshop.bench.cuts.is_empty() {
+    <p class="brief">"Make a cut, and your link will appear here."</p>
+  } else {
+    <input aria-label="The dare's link" readonly value={@link}/>
+    <button class="primary" on.click={copy_link(@link)}>
+      <Icon name={icons.link}/>"Copy the dare"
+    </button>
+  }
+}

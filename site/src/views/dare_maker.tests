@@ -1,0 +1,36 @@
+import test_tabs { css, open_tab, wait }
+import ../helpers { call_the_judge, carve, expect_openings, marks_shown }
+import ../rules/cutters { Cut }
+
+with test_tabs
+
+const face: List<Cut> = [
+  Cut { cutter: :moon, x: -25, y: -10, turn: 7, size: 8 },
+  Cut { cutter: :fangs, x: 5, y: 25, turn: -2 },
+]
+
+test "a friend who opens a dare gets its portrait but not its cuts, and can win it" {
+  tab = open_tab("/")
+  tab.click("Carve your own")
+  expect tab.count(css(".cutters button")) == 9 and tab.is_visible("Cuts: 0 of 12")
+  expect not tab.is_visible("Copy the dare") and not tab.is_visible("Call the judge")
+  carve(tab, face)
+  tab.click("Copy the dare")
+  link = tab.value("The dare's link")
+  expect tab.copied() == link and link.starts_with("http")
+
+  friend = open_tab("/?{link.cut('?').1 else ""}", browser: "friend")
+  friend.set_frame_rate(2)
+  expect friend.texts(css(".round h2")) == ["A Friend's Dare"]
+  expect marks_shown(friend) == ["0% alike"]
+  expect_openings(friend, 0)
+  carve(friend, face)
+  expect marks_shown(friend) == ["100% alike"]
+  expect call_the_judge(friend) == "Blue ribbon" and not friend.is_visible("Next round")
+}
+
+test "a damaged dare says so, and opens the first round" {
+  tab = open_tab("/?dare=0208005025")
+  expect tab.is_visible("That dare's link is damaged, so here's the contest instead.")
+  expect tab.texts(css(".round h2")) == ["Old Faithful"]
+}
