@@ -3,7 +3,7 @@ import widgets/toasts
 import widgets/tooltips
 import ./state/commands
 import ./state/workshop
-import ./views/dare_maker { DareMaker }
+import ./views/dare_maker { DareMaker, Forecast }
 import ./views/easel { Easel }
 import ./views/help { Help }
 import ./views/round_picker { RoundPicker }
@@ -15,22 +15,35 @@ import ./views/verdict { JudgesTable }
 
 view Page() {
   <div class="page dark" on.keydown={commands.press(event)}>
-    <header><h1>"Carve for " <em>"Next Week"</em></h1><RoundPicker/><Help/></header>
+    <header>
+      <hgroup>
+        <h1>"Carve for " <em>"Next Week"</em></h1>
+        <p class="premise">"The judge comes in ten days, and pumpkins sag."</p>
+      </hgroup>
+      <RoundPicker/>
+      <Help/>
+    </header>
     <main>
       <div class="tools"><Tray/><Adjustments/><CutList/></div>
       <section class="porch" aria-label="Your pumpkin"><Stage/><Timeline/></section>
-      <section class="round">
-        <h2>{workshop.round.name}</h2>
-        <p class="brief">{workshop.round.brief}</p>
-        if workshop.round.is_free() {
-          <DareMaker/>
-        } else {
-          <Easel/>
-          <JudgesTable/>
-        }
-      </section>
+      <RoundPanel/>
     </main>
     <tooltips.Tooltips/>
     <toasts.ToastList/>
+  </div>
+}
+
+view RoundPanel() {
+  round = workshop.round
+
+  <div class="round">
+    <section class="wanted">
+      <h2 class="round-name">{round.name}</h2>
+      <p class="brief">{round.brief}</p>
+      if round.is_free() { <Forecast/> } else { <Easel/> }
+    </section>
+    <div class="entry">
+      if round.is_free() { <DareMaker/> } else { <JudgesTable/> }
+    </div>
   </div>
 }

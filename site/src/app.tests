@@ -38,3 +38,19 @@ test "the help lists the keys, which do nothing while it's open" {
   tab.click("Back to the pumpkin")
   expect tab.count(css("dialog")) == 0 and tab.value("Day") == "0"
 }
+
+test "the page fits a phone, a tablet and a laptop" {
+  tab = open_tab(each("/?round=two-faced", "/?round=own-patch"))
+  for (width, height) in [(340, 700), (768, 1024), (1366, 680)] {
+    tab.resize(width, height)
+    expect not tab.overflows_horizontally(css("html"))
+    expect tab.bounding_box(css("#stage")).width > 300.0
+  }
+}
+
+test "on a phone, calling the judge brings the pumpkin into view" {
+  tab = open_tab("/")
+  tab.resize(390, 560)
+  tab.click("Call the judge")
+  expect tab.bounding_box(css("#stage")).y >= -1.0
+}

@@ -11,6 +11,7 @@ pub live shown = if @asked_for == @next { @next } else { none }
 pub fn ask() {
   @asked_for = @next
   calendar.go_to(0)
+  Window.scroll_into_view("stage")
 }
 
 pub fn forget() { @asked_for = none }

@@ -16,6 +16,7 @@ pub action call_the_judge() {
 
   entered = workshop.round.id
   workshop.let_go()
+  Window.scroll_into_view("stage")
   calendar.play()
   await until not calendar.play.running
   await sleep(700ms)

@@ -18,14 +18,17 @@ action copy_link(link: Text) {
   }
 }
 
+// The portrait that the friend will be given.
+pub view Forecast() {
+  portrait = Portrait { day: last_day, face: workshop.carved.face_on(last_day) }
+
+  <PortraitCard portrait={portrait} mark={none}/>
+}
+
 pub view DareMaker() {
   var home = "{window.location.origin}{window.location.pathname}"
   live link = "{@home}?dare={dare.code_for(workshop.bench.cuts)}"
 
-  <PortraitCard
-    portrait={Portrait { day: last_day, face: workshop.carved.face_on(last_day) }}
-    mark={none}
-  />
   if workshop.bench.cuts.is_empty() {
     <p class="brief">"Make a cut, and your link will appear here."</p>
   } else {

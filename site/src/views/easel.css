@@ -20,3 +20,9 @@ canvas { display: block; width: 100%; }
 .legend { display: flex; justify-content: center; gap: 1rem; margin: 0; padding: 0; list-style: none; font-size: 0.8rem; color: var(--muted-foreground); }
 .legend li { margin: 0; }
 .legend span { display: inline-block; width: 0.7em; height: 0.7em; margin-inline-end: 0.4em; border-radius: 50%; }
+
+@media (max-width: 42rem) {
+  .portraits { display: flex; justify-content: center; gap: 0.4rem; }
+  .portrait { flex: 1; max-width: 13rem; margin-inline: auto; }
+  .day, .mark { font-size: 0.8rem; }
+}
