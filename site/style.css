@@ -12,7 +12,7 @@
 
   /* The stage and the portraits are sized so that they fit the window's height. */
   --stage-width: max(24rem, (100dvh - 10.25rem) * 220 / 190);
-  --easel-width: clamp(15rem, min((100dvh - 22rem) * 0.67, 23vw), 24rem);
+  --easel-width: clamp(15rem, min((100dvh - 22rem) * 0.65, 23vw), 24rem);
 }
 
 .ribbon-yellow { --ribbon: #f2c744; }

@@ -22,6 +22,7 @@ test "the days play through to the last, unless they're paused" {
   tab.set_frame_rate(4)
   tab.click("Play the ten days")
   wait(1s)
+  expect tab.is_focused("Pause")
   tab.click("Pause")
   wait(1s)
   expect tab.value("Day") == "3"
@@ -53,4 +54,11 @@ test "on a phone, calling the judge brings the pumpkin into view" {
   tab.resize(390, 560)
   tab.click("Call the judge")
   expect tab.bounding_box(css("#stage")).y >= -1.0
+}
+
+test "no run of clicks and keys breaks the page" {
+  set_time_limit(120s)
+  tab = open_tab(each("/", "/?round=own-patch"))
+  tab.set_frame_rate(2)
+  tab.run_random_steps(60)
 }

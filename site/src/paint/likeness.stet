@@ -12,7 +12,7 @@ pub const extra_color = "#d9463e"
 
 // The frame follows the face down as the days go by.
 pub fn frame_for(day: Day) -> Frame {
-  Frame { left: -78, top: -58 + 2 * day, width: 156, height: 116, scale: 4 }
+  Frame { left: -83, top: -58 + day, width: 166, height: 130, scale: 4 }
 }
 
 pub fn paint(pen: Pen, portrait: Portrait, carved: Pumpkin) {

@@ -8,7 +8,7 @@ pub const rounds: List<Round> = [
   Round {
     id: "old-faithful",
     name: "Old Faithful",
-    brief: "The eyes are done. Stamp a mouth that will sag into this thin smile. Cut it higher and fuller than it looks.",
+    brief: "The eyes are cut, and they'll sink into place once there's a mouth below them. Stamp one that will sag into this thin smile.",
     champion: pair(Cut { cutter: :triangle, x: 28, y: -18 }) + [Cut { cutter: :smile, y: 16 }],
     head_start: 2,
   },
@@ -68,7 +68,7 @@ pub const rounds: List<Round> = [
     champion: pair(Cut { cutter: :slot, x: 32, y: 28, turn: -2, size: 7 })
       + pair(Cut { cutter: :triangle, x: 26, y: -16, turn: -20 }),
     days: [0, 10],
-    decoys: pair(Cut { cutter: :slot, x: 26, y: 29, turn: -2, size: 7 }),
+    decoys: pair(Cut { cutter: :slot, x: 25, y: 29, turn: -2, size: 7 }),
   },
 ]
 

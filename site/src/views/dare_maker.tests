@@ -10,6 +10,7 @@ const face: List<Cut> = [
 ]
 
 test "a friend who opens a dare gets its portrait but not its cuts, and can win it" {
+  set_time_limit(120s)
   tab = open_tab("/")
   tab.click("Carve your own")
   expect tab.count(css(".cutters button")) == 9 and tab.is_visible("Cuts: 0 of 12")

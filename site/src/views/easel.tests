@@ -3,11 +3,11 @@ import ../helpers { click_at, drag, marks_shown }
 
 with test_tabs
 
-// On day 10 the card is 156 grains wide, and the pumpkin's middle is 78 across and 38 down.
+// On day 10 the card is 166 grains wide, and the pumpkin's middle is 83 across and 48 down.
 fn color_on_card(tab: BrowserTab, x: Int, y: Int) -> (Int, Int, Int) {
   card = css("#portrait-10")
-  scale = tab.bounding_box(card).width / 156.0
-  color = tab.color_at(card, F64(x + 78) * scale, F64(y + 38) * scale)
+  scale = tab.bounding_box(card).width / 166.0
+  color = tab.color_at(card, F64(x + 83) * scale, F64(y + 48) * scale)
   (color.r, color.g, color.b)
 }
 

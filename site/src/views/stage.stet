@@ -33,17 +33,18 @@ live cursor: Literal = match pointing.hovered {
 
 fn advice() -> Text {
   bench = workshop.bench
+  if judging.call_the_judge.running and calendar.day > 0 { return "The judge is on the way…" }
   if calendar.day > 0 {
     return "Only a fresh pumpkin can be cut. Click it to go back."
   }
 
   if hints.shown is some(cut) {
-    return "Fill the green outline: a {cut.cutter.name}, size {cut.size}, turned {cut.degrees()}°."
+    return "Fill the green outline with the {cut.cutter.name}, size {cut.size}, turned {cut.degrees()}°."
   }
 
   if bench.selected is not none { return "Drag the cut to move it, or its knob to turn it." }
   if bench.is_full() { return "You have no cuts left. Move one, or remove it." }
-  "Click the pumpkin to stamp a {bench.hand.cutter.name}."
+  "Click the pumpkin to stamp the {bench.hand.cutter.name}."
 }
 
 fn paint(canvas: HTMLCanvasElement) {

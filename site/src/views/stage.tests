@@ -13,7 +13,7 @@ fn open_touch_tab() -> BrowserTab {
 
 test "a click on bare shell stamps the chosen cutter there" {
   tab = open_tab("/")
-  expect tab.is_visible("Click the pumpkin to stamp a smile.")
+  expect tab.is_visible("Click the pumpkin to stamp the smile.")
   tab.click("Triangle")
   click_at(tab, -40, 20)
   expect is_lit(tab, -42, 14) and is_lit(tab, -49, 26) and not is_lit(tab, -49, 12)
@@ -97,7 +97,7 @@ test "a hint outlines one missing cut, until it's made" {
   tab.type("Day", "5")
   tab.click("Hint")
   wait(1s)
-  expect tab.texts(css(".advice")) == ["Fill the green outline: a moon, size 5, turned 170°."]
+  expect tab.texts(css(".advice")) == ["Fill the green outline with the moon, size 5, turned 170°."]
   expect not is_orange(tab, 28, -20) and tab.is_disabled("Hint")
 
   carve(tab, [Cut { cutter: :moon, x: 28, y: -20, turn: 34 }])

@@ -6,15 +6,13 @@ import ../state/commands
 
 pub view Timeline() {
   <div class="timeline">
-    if calendar.play.running {
-      <button class="icon" aria-label="Pause" on.click={calendar.go_to(calendar.day)}>
-        <Icon name={icons.pause}/>
-      </button>
-    } else {
-      <button class="icon" aria-label="Play the ten days" on.click={calendar.play()}>
-        <Icon name={icons.play}/>
-      </button>
-    }
+    <button
+      class="icon"
+      aria-label={if calendar.play.running { "Pause" } else { "Play the ten days" }}
+      on.click={if calendar.play.running { calendar.play.stop() } else { calendar.play() }}
+    >
+      <Icon name={if calendar.play.running { icons.pause } else { icons.play }}/>
+    </button>
     <div class="days">
       <input
         type="range"
