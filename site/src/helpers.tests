@@ -70,3 +70,16 @@ pub fn call_the_judge(tab: BrowserTab) -> Text {
   wait(4s)
   tab.texts(css(".verdict h2")).join("")
 }
+
+// On day 10 a portrait's card is 166 grains wide, and the pumpkin's middle is 83 across and 48
+// down.
+pub fn color_on_card(tab: BrowserTab, x: Int, y: Int) -> (Int, Int, Int) {
+  card = css("#portrait-10")
+  scale = tab.bounding_box(card).width / 166.0
+  color = tab.color_at(card, F64(x + 83) * scale, F64(y + 48) * scale)
+  (color.r, color.g, color.b)
+}
+
+pub const blue = (143, 199, 245)
+pub const gold = (255, 226, 122)
+pub const red = (217, 70, 62)

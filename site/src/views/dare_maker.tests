@@ -1,6 +1,7 @@
-import test_tabs { css, open_tab, wait }
-import ../helpers { call_the_judge, carve, expect_openings, marks_shown }
+import test_tabs { css, open_tab }
+import ../helpers { call_the_judge, carve, color_on_card, expect_openings, gold, marks_shown }
 import ../rules/cutters { Cut }
+import ../rules/pumpkin { Pumpkin }
 
 with test_tabs
 
@@ -34,4 +35,12 @@ test "a damaged dare says so, and opens the first round" {
   tab = open_tab("/?dare=0208005025")
   expect tab.is_visible("That dare's link is damaged, so here's the contest instead.")
   expect tab.texts(css(".round h2")) == ["Old Faithful"]
+}
+
+test "the forecast shows the face on day 10" {
+  tab = open_tab("/?round=own-patch")
+  slot = Cut { cutter: :slot, y: -20 }
+  carve(tab, [slot])
+  sunk_to = Pumpkin([slot]).sags[10].moved(slot.middle()).y.round().to_int_clamped()
+  expect color_on_card(tab, 0, -20) != gold and color_on_card(tab, 0, sunk_to) == gold
 }

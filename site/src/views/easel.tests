@@ -1,19 +1,7 @@
-import test_tabs { BrowserTab, css, open_tab, wait }
-import ../helpers { click_at, drag, marks_shown }
+import test_tabs { css, open_tab, wait }
+import ../helpers { blue, click_at, color_on_card, drag, gold, marks_shown, red }
 
 with test_tabs
-
-// On day 10 the card is 166 grains wide, and the pumpkin's middle is 83 across and 48 down.
-fn color_on_card(tab: BrowserTab, x: Int, y: Int) -> (Int, Int, Int) {
-  card = css("#portrait-10")
-  scale = tab.bounding_box(card).width / 166.0
-  color = tab.color_at(card, F64(x + 83) * scale, F64(y + 48) * scale)
-  (color.r, color.g, color.b)
-}
-
-const blue = (143, 199, 245)
-const gold = (255, 226, 122)
-const red = (217, 70, 62)
 
 test "the card shows what's wanted, what's matched and what's extra" {
   tab = open_tab("/")

@@ -1,5 +1,7 @@
 import test_tabs { BrowserTab, css, open_blank_tab, open_tab, wait }
-import ../helpers { carve, click_at, drag, expect_openings, is_lit, is_orange, slide_to, touch_at }
+import ../helpers {
+  carve, click_at, color_at, drag, expect_openings, is_lit, is_orange, point_to, slide_to, touch_at,
+}
 import ../rules/shell { ring }
 
 with test_tabs
@@ -103,4 +105,24 @@ test "a hint outlines one missing cut, until it's made" {
   carve(tab, [Cut { cutter: :moon, x: 28, y: -20, turn: 34 }])
   expect tab.texts(css(".advice")) == ["Drag the cut to move it, or its knob to turn it."]
   expect tab.is_enabled("Hint")
+}
+
+test "the portrait is chalked on the pumpkin on its own day alone" {
+  tab = open_tab("/?round=fair-weather-friend")
+
+  // The grin's upper lip is here. Chalk has blue in it, and skin has hardly any.
+  expect color_at(tab, 0, 28).b > 50
+  tab.press("d")
+  wait(500ms)
+  expect color_at(tab, 0, 28).b < 25
+}
+
+test "the cutter follows the pointer without cutting, and the right button doesn't cut either" {
+  tab = open_tab("/")
+  point_to(tab, 0, 25)
+  expect not is_orange(tab, 5, 25) and not is_lit(tab, 5, 25)
+  tab.right_click(css("#stage"))
+  expect_openings(tab, 2)
+  tab.hover("Hint")
+  expect is_orange(tab, 5, 25)
 }

@@ -96,3 +96,14 @@ test "Escape takes back a drag, and Delete ends one" {
   expect not is_lit(tab, 32, 22) and not is_lit(tab, -16, 22)
   expect is_lit(tab, 32, -15) == (key == "escape")
 }
+
+test "a slider's change is saved, and can be undone" {
+  tab = open_tab("/")
+  tab.click("Cut 2: triangle")
+  tab.type(each("Turn", "Size"), "9")
+  expect tab.is_enabled("Undo")
+  changed = readings(tab)
+  tab.reload()
+  tab.click("Cut 2: triangle")
+  expect readings(tab) == changed and changed != ["0°", "5"]
+}

@@ -42,6 +42,8 @@ test "with two portraits, the worse one decides" {
   expect marks_shown(tab)[0] is "41% alike" | "42% alike"
 
   carve(tab, [champion[2].moved_to(0, 39)])
+  expect marks_shown(tab) == ["75% alike", "58% alike"]
+  expect tab.attribute(css(".filled"), "style") == "width: 58%;"
   expect call_the_judge(tab) == "No ribbon this time"
   expect tab.texts(css(".verdict li")) == ["First night: 75%", "Day 10: 58%"]
 }
