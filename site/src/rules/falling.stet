@@ -36,32 +36,32 @@ pub fn held_grains(is_cut: [Bool]) -> List<Bool> {
 
   var is_held = List.filled(is_cut.size, false), waiting = List<Int>()
   if is_cut.get(back) == false {
-    proof walk_joins(is_cut, back, Walk { steps: 0 })
     is_held[back] = true
     waiting.push(back)
   }
 
   while waiting.pop() is some(grain) {
-    invariant is_held.size == is_cut.size and is_covered(is_cut, is_held, back)
+    // Nothing is held unless it's joined.
     invariant every held in 0..is_cut.size {
       if is_held[held] { is_joined(is_cut, held) }
     }
 
-    invariant every held in waiting { 0 <= held < is_cut.size and is_held[held] }
+    // The search has spread from every held grain that isn't still waiting.
     invariant every held in 0..is_cut.size {
       if is_held[held] { waiting.has(held) or has_spread(is_cut, is_held, held) }
     }
 
-    proof neighbor_joins(is_cut, grain, grain - 1)
-    proof neighbor_joins(is_cut, grain, grain + 1)
-    proof neighbor_joins(is_cut, grain, grain - columns)
-    proof neighbor_joins(is_cut, grain, grain + columns)
+    proof neighbor_joins(is_cut, grain, grain - 1)        // Left.
+    proof neighbor_joins(is_cut, grain, grain + 1)        // Right.
+    proof neighbor_joins(is_cut, grain, grain - columns)  // Above.
+    proof neighbor_joins(is_cut, grain, grain + columns)  // Below.
     reach(is_cut, grain - 1, edit is_held, edit waiting)
     reach(is_cut, grain + 1, edit is_held, edit waiting)
     reach(is_cut, grain - columns, edit is_held, edit waiting)
     reach(is_cut, grain + columns, edit is_held, edit waiting)
   }
 
+  // With none left waiting, nothing that's joined has been missed.
   prove every grain in 0..is_cut.size {
     if is_joined(is_cut, grain) { is_held[grain] }
   } by {

@@ -51,5 +51,6 @@ pub proof fn same_cuts_same_face(cuts: [Cut], others: [Cut], day: Day) {
     identical(one.face_on(day), other.face_on(day))
   }
 
+  // Everything about a pumpkin is worked out from its shell.
   shell.same_cuts_same_shell(cuts, others)
 }

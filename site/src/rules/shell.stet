@@ -41,10 +41,7 @@ fn deepest(cuts: [Cut]) -> List<Int> {
   claim every grain in 0..grain_count { is_deepest(result[grain], cuts, grain) }
 
   var depths = List.filled(grain_count, uncut)
-  for done, cut in cuts {
-    invariant depths.size == grain_count
-    invariant every grain in 0..grain_count { is_deepest(depths[grain], cuts[..done], grain) }
-
+  for cut in cuts {
     bite = depths_of(cut)
     depths = List.filled_by(grain_count, grain => max(depths[grain], bite[grain]))
   }
