@@ -46,7 +46,12 @@ main {
   gap: 1.25rem;
 }
 
-.porch { grid-area: porch; overflow: hidden; border-radius: 14px; box-shadow: 0 0 0 1px var(--edge); }
+.porch {
+  grid-area: porch;
+  overflow: hidden;
+  border-radius: 14px;
+  box-shadow: 0 0 0 1px var(--edge);
+}
 
 .tools { grid-area: tools; display: grid; gap: 1.25rem; }
 

@@ -1,7 +1,17 @@
 nav { display: flex; flex-wrap: wrap; gap: 0.5rem; margin-inline-start: auto; }
 button[aria-current="true"] { box-shadow: 0 0 0 2px var(--night), 0 0 0 4px var(--candle); }
 .own { height: 2.2rem; min-height: 0; border-radius: 2rem; }
-.number { justify-content: center; width: 2.2rem; height: 2.2rem; min-height: 0; padding: 0; border-radius: 50%; font-weight: 600; }
+
+.number {
+  justify-content: center;
+  width: 2.2rem;
+  height: 2.2rem;
+  min-height: 0;
+  padding: 0;
+  border-radius: 50%;
+  font-weight: 600;
+}
+
 button.number.won { border-color: transparent; background: var(--ribbon); color: var(--night); }
 
 @media (max-width: 42rem) {

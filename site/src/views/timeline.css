@@ -11,5 +11,18 @@ input { display: block; width: 100%; margin: 0; }
 
 /* Each number is centered under the place where the slider's thumb stops. */
 ol { display: flex; justify-content: space-between; margin: 0; padding: 0; list-style: none; }
-li { width: 1rem; display: flex; justify-content: center; font-size: 0.75rem; color: var(--muted-foreground); }
-output { width: 5.6rem; text-align: end; font: 600 1.05rem var(--font-heading); white-space: nowrap; }
+
+li {
+  width: 1rem;
+  display: flex;
+  justify-content: center;
+  font-size: 0.75rem;
+  color: var(--muted-foreground);
+}
+
+output {
+  width: 5.6rem;
+  text-align: end;
+  font: 600 1.05rem var(--font-heading);
+  white-space: nowrap;
+}

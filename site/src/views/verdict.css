@@ -1,5 +1,17 @@
-.scale { position: relative; height: 0.5rem; margin: 0.6rem 0; border-radius: 1rem; background: var(--edge); }
-.filled { height: 100%; border-radius: inherit; background: var(--candle); transition: width 150ms; }
+.scale {
+  position: relative;
+  height: 0.5rem;
+  margin: 0.6rem 0;
+  border-radius: 1rem;
+  background: var(--edge);
+}
+
+.filled {
+  height: 100%;
+  border-radius: inherit;
+  background: var(--candle);
+  transition: width 150ms;
+}
 
 .goal {
   position: absolute;
@@ -25,8 +37,22 @@
 .verdict h2 { margin: 0; font: 700 1.6rem var(--font-heading); }
 .verdict p { margin: 0.6rem 0; }
 .remark { font: italic 1.1rem/1.35 var(--font-heading); }
-.prize { width: 6.5rem; margin: 0 auto 0.5rem; animation: pin 600ms cubic-bezier(0.2, 1.6, 0.5, 1); }
-ul { display: flex; justify-content: center; gap: 1.2rem; margin: 0.8rem 0; padding: 0; list-style: none; }
+
+.prize {
+  width: 6.5rem;
+  margin: 0 auto 0.5rem;
+  animation: pin 600ms cubic-bezier(0.2, 1.6, 0.5, 1);
+}
+
+ul {
+  display: flex;
+  justify-content: center;
+  gap: 1.2rem;
+  margin: 0.8rem 0;
+  padding: 0;
+  list-style: none;
+}
+
 li { margin: 0; }
 b { color: var(--candle); }
 footer { display: flex; justify-content: center; gap: 0.5rem; margin-top: 1rem; }
