@@ -1,10 +1,26 @@
 import ./geometry { Outline }
 import ./judge { Portrait, marks, score }
 import ./pumpkin { Pumpkin }
+import ./sheet { expect_recorded, summary_of }
 
 fn score_of(round: Round, cuts: [Cut]) -> Int { score(marks(Pumpkin(cuts), round.portraits())) }
 
 expect Set.of(rounds.map(round => round.id)).size == rounds.size
+
+// Saved cuts and ribbons are filed under a round's id, and were made for its portraits.
+const recorded_rounds: Str = embed "recorded/rounds.txt"
+
+fn round_lines() -> List<Text> {
+  (rounds + [own_patch]).flat_map(round => {
+    cutters = round.cutters().map(cutter => cutter.name).sorted().join(", ")
+    ["{round.id}: {round.first_cuts().size} of {round.cut_limit()} cuts made, with {cutters}"]
+      + round.portraits().map(it => "{round.id} on day {it.day}: {summary_of(it.face)}")
+  })
+}
+
+test "each round has the id, the cutters, the limit and the portraits that it always has" {
+  expect_recorded(round_lines(), recorded_rounds)
+}
 
 test "the champion's cuts win the blue ribbon" {
   for round in rounds { expect score_of(round, round.champion) >= 88 }

@@ -14,6 +14,12 @@ test "the shell sinks a little more each day" {
   }
 }
 
+test "the pumpkin widens by the same amount each day, to 5% in all" (cut: Cut) {
+  for day, sag in age(Shell([cut])) {
+    expect sag.moved(Point { x: 60.0, y: 10.0 }).x.is_near(60.0 + 0.3 * F64(day), 1e-9)
+  }
+}
+
 test "the cheeks, which overhang the post, sink more than the middle" {
   sag = last_sag([])
   expect drop_at(sag, 60.0, 30.0) > drop_at(sag, 30.0, 30.0) + 4.0

@@ -1,4 +1,6 @@
+import ./cutters { Cutter }
 import ./geometry { bounds }
+import ./sheet { expect_recorded, summary_of }
 import ./shell { ring }
 
 test "the order of the cuts doesn't matter, and nor does cutting twice" (a: Cut, b: Cut, c: Cut) {
@@ -24,4 +26,41 @@ test "a piece is newly dropped when it's cut free, and not when its hole is chan
   expect free.pieces_dropped_since(hanging) == free.dropped_pieces
   expect free.dropped_pieces.size == 1 and widened.dropped_pieces.size == 1
   expect widened.pieces_dropped_since(free).is_empty()
+}
+
+// A portrait is made by the same code as the player's face, so no comparison of the two would
+// notice a change to a cutter or to the mesh. The faces in this file would.
+const recorded_faces: Str = embed "recorded/faces.txt"
+
+// Each cutter makes two cuts, which don't meet. Between them, the turned ones have every size.
+fn recorded_carvings() -> List<(Text, List<Cut>)> {
+  var carvings = List<(Text, List<Cut>)>()
+  for index, name in "triangle circle wedge leaf moon slot smile grin fangs".words() {
+    cutter = Cutter.from_name(name) else panic("there's no cutter called {name}")
+    turned = Cut { cutter, x: -9, y: -22 }.turned_to(index * 4 - 1).sized(9 - index)
+    carvings.push((name, [Cut { cutter, x: 3, y: 30 }, turned]))
+  }
+
+  carvings.push(("ring", ring))
+  carvings.push(
+    (
+      "edges",
+      [
+        Cut { cutter: :grin, x: 54, y: -40, turn: -9, size: 9 },
+        Cut { cutter: :fangs, x: -54, y: 40, turn: -30, size: 9 },
+      ],
+    )
+  )
+  carvings
+}
+
+fn face_lines() -> List<Text> {
+  recorded_carvings().flat_map(((name, cuts)) => {
+    pumpkin = Pumpkin(cuts)
+    List.filled_by(last_day + 1, day => "{name} on day {day}: {summary_of(pumpkin.face_on(day))}")
+  })
+}
+
+test "cuts give the faces that they always have, on every day" {
+  expect_recorded(face_lines(), recorded_faces)
 }
