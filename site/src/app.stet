@@ -2,6 +2,8 @@
 import widgets/toasts
 import widgets/tooltips
 import ./state/commands
+import ./state/judging
+import ./state/saved
 import ./state/workshop
 import ./views/dare_maker { DareMaker, Forecast }
 import ./views/easel { Easel }
@@ -12,6 +14,10 @@ import ./views/timeline { Timeline }
 import ./views/tools { Adjustments, CutList }
 import ./views/tray { Tray }
 import ./views/verdict { JudgesTable }
+
+// Only two functions write to the browser's storage, and only calling the judge can win a ribbon.
+claim never uses Storage.set except [saved.keep_cuts, saved.keep_score]
+claim never uses saved.keep_score except [judging.call_the_judge]
 
 view Page() {
   <div class="page dark" on.keydown={commands.press(event)}>

@@ -18,12 +18,24 @@ pub fn Progress.cuts_for(self, round: Round) -> List<Cut> {
   @carvings.get(round.id) else round.first_cuts()
 }
 
-pub fn Progress.keep_cuts(edit self, id: Str, cuts: [Cut]) { @carvings[id] = cuts }
+pub fn Progress.keep_cuts(edit self, id: Str, cuts: [Cut]) {
+  claim every round: Round {
+    @cuts_for(round) == if round.id == id { cuts } else { old @cuts_for(round) }
+  }
+
+  claim identical(@bests, old @bests)
+
+  @carvings[id] = cuts
+}
 
 pub fn Progress.best_in(self, id: Str) -> Percent { @bests.get(id) else 0 }
 
 pub fn Progress.keep_score(edit self, id: Str, points: Percent) {
   claim @best_in(id) == max(points, old @best_in(id))
+
+  // A score wins nothing in any other round, and costs no cuts.
+  claim every other: Text { other == id or @best_in(other) == old @best_in(other) }
+  claim identical(@carvings, old @carvings)
 
   @bests[id] = max(points, @best_in(id))
 }

@@ -20,7 +20,7 @@ pub data Round {
   // The first night's portrait also has these cuts, which would spoil the later face. So the round
   // can't be won outright by tracing that portrait.
   decoys: List<Cut> = [],
-}
+} where head_start <= champion.size
 
 // A round with no portraits is for carving whatever one likes.
 pub fn Round.is_free(self) -> Bool { @days.is_empty() }

@@ -1,0 +1,90 @@
+// What's kept between visits.
+import test_tabs { BrowserTab, css, open_blank_tab, open_tab }
+import ../helpers { call_the_judge, click_at, expect_openings, marks_shown }
+
+with test_tabs
+
+// This is progress as the first version of the page saves it. Every later one has to read it the
+// same way, so don't change it to suit the code.
+const earlier_visit: Str = embed "earlier_visit.json"
+
+fn come_back_to(address: Str) -> BrowserTab {
+  tab = open_blank_tab()
+  tab.store(:local, "progress", earlier_visit)
+  tab.visit(address)
+  tab
+}
+
+test "the ribbons from an earlier visit are still in their rounds" {
+  tab = come_back_to("/")
+  labels = [
+    "Round 1: Old Faithful, blue ribbon",
+    "Round 2: Forty Winks, red ribbon",
+    "Round 3: The Charmer, yellow ribbon",
+    "Round 4: Fair-Weather Friend, blue ribbon",
+    "Round 5: The Howl, red ribbon",
+    "Round 6: Sweet Tooth, yellow ribbon",
+    "Round 7: The Colonel, blue ribbon",
+    "Round 8: Two-Faced, red ribbon",
+  ]
+  for label in labels { expect tab.is_visible(label) }
+}
+
+test "the cuts from an earlier visit get the marks that they got then" {
+  tab = come_back_to("/?round=sweet-tooth")
+  expect tab.is_visible("Cuts: 4 of 5") and marks_shown(tab) == ["68% alike", "59% alike"]
+}
+
+test "a dare from an earlier visit has its cuts, its mark and its ribbon" {
+  tab = come_back_to("/?dare=02041d1e2b08083b412205")
+  expect tab.is_visible("Cuts: 2 of 3") and marks_shown(tab) == ["75% alike"]
+  expect tab.name_of(css(".pinned svg")) == "Red ribbon"
+}
+
+test "a player's own carving from an earlier visit makes the link that it made then" {
+  tab = come_back_to("/?round=own-patch")
+  expect tab.value("The dare's link").ends_with("/?dare=02041d1e2b08083b412205")
+}
+
+test "a tab that missed another's ribbon doesn't erase it" {
+  tab = open_tab("/")
+  tab.set_frame_rate(2)
+  tab.store(:local, "progress", earlier_visit, is_heard: false)
+  click_at(tab, 0, 36)
+  expect call_the_judge(tab) == "No ribbon this time"
+  tab.reload()
+  expect tab.count(css(".won")) == 8 and tab.is_visible("Round 1: Old Faithful, blue ribbon")
+  expect tab.is_visible("Cuts: 3 of 4")
+}
+
+test "two tabs that wait for the judge at the same time both keep their ribbons" {
+  (first, second) = (open_tab("/"), open_tab("/?dare=010536142405"))
+  click_at(first, 0, 16)
+  click_at(second, 0, -20)
+  for tab in [first, second] { tab.set_frame_rate(2) }
+  first.click("Call the judge")
+  expect call_the_judge(second) == "Blue ribbon"
+  for tab in [first, second] {
+    tab.reload()
+    expect tab.name_of(css(".pinned svg")) == "Blue ribbon"
+  }
+}
+
+test "carving goes on when the browser's storage is full" {
+  tab = open_tab("/")
+  tab.set_storage_full(true)
+  click_at(tab, 0, 16)
+  expect_openings(tab, 3)
+  tab.click("Round 2: Forty Winks")
+  tab.back()
+  expect marks_shown(tab) == ["100% alike"]
+}
+
+test "saved text that can't be read is set aside, and not erased" {
+  damaged = earlier_visit.replace("fangs", "tusks")
+  tab = open_blank_tab()
+  tab.store(:local, "progress", damaged)
+  tab.visit("/")
+  click_at(tab, 0, 16)
+  expect tab.stored(:local, "progress.unread") == damaged
+}
