@@ -15,10 +15,18 @@ pub type Bench {
   claim every cut in @cuts { @cutters.has(cut.cutter) }
   claim @cutters.has(@hand.cutter)
   claim if @selected is some(index) { @cuts.get(index) == @hand }
+  // Nothing that's done at the bench gets it another cutter, or more cuts to make.
+  claim every method { @cutters == old @cutters and @limit == old @limit }
 
 // Saved cuts may be from anywhere, so those that the round doesn't allow are left out.
 pub fn Bench.new(cutters: [Cutter], limit: Size, cuts: [Cut]) -> Bench {
   require not cutters.is_empty()
+  claim result.cutters == cutters and result.limit == limit
+
+  // A carving that keeps to the round loses nothing.
+  claim if cuts.size <= limit and every cut in cuts { cutters.has(cut.cutter) } {
+    result.cuts == cuts
+  }
 
   var allowed = cuts.filter(cut => cutters.has(cut.cutter))
   allowed.truncate(limit)
@@ -58,6 +66,8 @@ pub fn Bench.can_mirror(self) -> Bool {
 }
 
 pub fn Bench.mirror(edit self) {
+  claim @cuts == if old @can_mirror() { old @cuts + [(old @hand).mirrored()] } else { old @cuts }
+
   if @can_mirror() { @add(@hand.mirrored()) }
 }
 
@@ -72,12 +82,15 @@ fn Bench.add(edit self, cut: Cut) {
 pub fn Bench.adjust(edit self, pose: Cut) {
   claim @cuts.size == old @cuts.size
   claim every index, cut in old @cuts { index == @selected or @cuts[index] == cut }
+  claim @selected == old @selected and @hand == Cut { ..pose, cutter: old @hand.cutter }
 
   @hand = Cut { ..pose, cutter: @hand.cutter }
   if @selected is some(index) { @cuts[index] = @hand }
 }
 
 pub fn Bench.remove(edit self) {
+  claim @cuts == if old @selected is some(gone) { (old @cuts).without(gone) } else { old @cuts }
+
   index = @selected.take() else return
   _ = @cuts.remove(index)
 }

@@ -26,6 +26,20 @@ test "the champion's cuts win the blue ribbon" {
   for round in rounds { expect score_of(round, round.champion) >= 88 }
 }
 
+test "following the hints wins the blue ribbon, within the round's limit" {
+  for round in rounds {
+    var bench = round.bench_with(round.first_cuts())
+    for _ in 0..round.cut_limit() {
+      hint = round.next_hint(bench.cuts) else break
+      bench.pick_up(hint.cutter)
+      bench.adjust(hint)
+      bench.stamp(hint.middle())
+    }
+
+    expect round.next_hint(bench.cuts) is none and score_of(round, bench.cuts) >= 88
+  }
+}
+
 test "no round begins with a ribbon, and every cut is needed for the blue" {
   for round in rounds {
     expect score_of(round, round.first_cuts()) < 60

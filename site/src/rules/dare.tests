@@ -1,3 +1,6 @@
+import ./judge { marks }
+import ./pumpkin { Pumpkin }
+
 expect code_for([Cut { cutter: :fangs, x: -54, y: 40, turn: 1, size: 9 }]) == "010800502509"
 
 test "a link that was sent with every cutter still means the same cuts" {
@@ -38,4 +41,10 @@ test "a dare has from 1 to 12 cuts" {
   cut = "0436282405"
   expect round_from("0c{cut.repeat(12)}") is not none and round_from("0d{cut.repeat(13)}") is none
   expect round_from("01{cut}{cut}") is none
+}
+
+// Two blank faces would be alike.
+test "no dare's portrait has sagged shut" (cut: Cut) {
+  dare = round_from(code_for([cut])) else panic("refused")
+  expect marks(Pumpkin([]), dare.portraits()) == [0]
 }

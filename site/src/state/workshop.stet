@@ -18,6 +18,9 @@ var settled = @bench
 pub var held_by: Grip? = none
 var history = History<Bench>.new(200)
 
+// However a round was reached, and whatever has been undone, the bench is that round's.
+tested claim @bench.cutters == @round.cutters() and @bench.limit == @round.cut_limit()
+
 pub live can_undo = @history.can_undo()
 pub live can_redo = @history.can_redo()
 
