@@ -1,5 +1,5 @@
 // Which shell stays in the pumpkin, and which is cut off and falls out.
-import ./grid { columns }
+import ./grid { columns, grain_count }
 
 // This grain stands for the rest of the pumpkin. It's round the back, where no cutter reaches.
 const back = 0
@@ -129,5 +129,57 @@ proof fn nothing_is_missed(is_cut: [Bool], is_held: [Bool], grain: Int, steps: I
     nothing_is_missed(is_cut, is_held, grain + 1, steps - 1)
     nothing_is_missed(is_cut, is_held, grain - columns, steps - 1)
     nothing_is_missed(is_cut, is_held, grain + columns, steps - 1)
+  }
+}
+
+// What's joined after more cutting was joined before it.
+pub proof fn cutting_never_joins(was_cut: [Bool], is_cut: [Bool], grain: Int) {
+  require was_cut.size == is_cut.size
+  require every other in 0..is_cut.size { is_cut[other] or not was_cut[other] }
+  claim if is_joined(is_cut, grain) { is_joined(was_cut, grain) }
+
+  prove every walk: Walk {
+    if walk.steps >= 0 and leads_back(is_cut, grain, walk.steps) { is_joined(was_cut, grain) }
+  } by {
+    walk_was_there(was_cut, is_cut, grain, walk.steps)
+    walk_joins(was_cut, grain, walk)
+  }
+}
+
+proof fn walk_was_there(was_cut: [Bool], is_cut: [Bool], grain: Int, steps: Int) {
+  require was_cut.size == is_cut.size
+  require every other in 0..is_cut.size { is_cut[other] or not was_cut[other] }
+  decreases steps
+  claim if leads_back(is_cut, grain, steps) { leads_back(was_cut, grain, steps) }
+
+  if steps > 0 {
+    walk_was_there(was_cut, is_cut, grain - 1, steps - 1)
+    walk_was_there(was_cut, is_cut, grain + 1, steps - 1)
+    walk_was_there(was_cut, is_cut, grain - columns, steps - 1)
+    walk_was_there(was_cut, is_cut, grain + columns, steps - 1)
+  }
+}
+
+// The grains that are outside the smallest box round the face.
+pub spec fn is_in_rim(grain: Int) -> Bool {
+  (grain % columns - 80).abs() > 68 or (grain / columns - 70).abs() > 54
+}
+
+// A walk along the rim leads from any part of it to the back.
+pub proof fn rim_is_joined(is_cut: [Bool], grain: Int) {
+  require is_cut.size == grain_count and 0 <= grain < grain_count and is_in_rim(grain)
+  require every other in 0..grain_count {
+    if is_in_rim(other) { not is_cut[other] }
+  }
+
+  decreases grain
+  claim is_joined(is_cut, grain)
+
+  if grain == back {
+    walk_joins(is_cut, grain, Walk { steps: 0 })
+  } else {
+    nearer = if is_in_rim(grain - 1) { grain - 1 } else { grain - columns }
+    rim_is_joined(is_cut, nearer)
+    neighbor_joins(is_cut, nearer, grain)
   }
 }

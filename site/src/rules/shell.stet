@@ -1,6 +1,6 @@
 // The fresh shell, with its cuts made and its loose pieces gone.
 import ./cutters { Cut }
-import ./falling { held_grains, is_joined }
+import ./falling { held_grains, is_in_rim, is_joined }
 import ./geometry { Outline, Point, bounds, depth_inside, oval }
 import ./grid { grain_at, grain_count, half_height, half_width }
 
@@ -20,7 +20,23 @@ pub type Shell { pub readonly depths: List<Int>, pub readonly is_held: List<Bool
   claim every grain in 0..grain_count { @is_held[grain] == is_joined(cut_grains(@depths), grain) }
 
 pub fn Shell.new(cuts: [Cut]) -> Shell {
+  // A grain is cut just if one of the cuts takes it.
+  claim every grain in 0..grain_count {
+    (result.depths[grain] > 0) == any cut in cuts { depths_of(cut)[grain] > 0 }
+  }
+
+  // However it's carved, the shell round the face stays.
+  claim every grain in 0..grain_count {
+    if is_in_rim(grain) { result.is_held[grain] }
+  }
+
   depths = deepest(cuts)
+  prove every grain in 0..grain_count {
+    if is_in_rim(grain) { is_joined(cut_grains(depths), grain) }
+  } by {
+    falling.rim_is_joined(cut_grains(depths), grain)
+  }
+
   Shell { is_held: held_grains(cut_grains(depths)), depths }
 }
 
@@ -61,8 +77,23 @@ pub proof fn same_cuts_same_shell(cuts: [Cut], others: [Cut]) {
   claim identical(Shell(cuts), Shell(others))
 }
 
+// Another cut never puts back shell that was cut out or had fallen.
+pub proof fn more_cuts_less_shell(cuts: [Cut], more: [Cut]) {
+  require every cut in cuts { more.has(cut) }
+  claim if Shell(cuts) returns before and Shell(more) returns after {
+    every grain in 0..grain_count { before.is_held[grain] or not after.is_held[grain] }
+  }
+
+  if Shell(cuts) returns before and Shell(more) returns after {
+    prove every grain in 0..grain_count { before.is_held[grain] or not after.is_held[grain] } by {
+      falling.cutting_never_joins(cut_grains(before.depths), cut_grains(after.depths), grain)
+    }
+  }
+}
+
 fn depths_of(cut: Cut) -> List<Int> {
   claim result.size == grain_count
+  claim spares_rim(result)
 
   outline = cut.outline()
   (low, high) = bounds(outline)
@@ -70,14 +101,35 @@ fn depths_of(cut: Cut) -> List<Int> {
   (top, bottom) = grains_round(low.y, high.y, half_height)
   var depths = List.filled(grain_count, uncut)
   for y in top..=bottom {
+    invariant spares_rim(depths)
+
     for x in left..=right {
-      point = Point { x: F64(x), y: F64(y) }
-      depth = min(depth_inside(outline, point), depth_in_face(point))
-      depths[grain_at(x, y)] = (depth * F64(parts_a_grain)).round().to_int_clamped()
+      invariant spares_rim(depths)
+
+      depths[grain_at(x, y)] = depth_at(outline, x, y)
     }
   }
 
   depths
+}
+
+spec fn spares_rim(depths: [Int]) -> Bool {
+  depths.size == grain_count
+    and every grain in 0..grain_count { not is_in_rim(grain) or depths[grain] <= 0 }
+}
+
+fn depth_at(outline: [Point], x: Int, y: Int) -> Int {
+  require -half_width <= x <= half_width and -half_height <= y <= half_height
+  claim if x.abs() > 68 or y.abs() > 54 { result <= 0 }
+
+  point = Point { x: F64(x), y: F64(y) }
+  min(in_parts(depth_inside(outline, point)), in_parts(depth_in_face(point)))
+}
+
+fn in_parts(depth: F64) -> Int {
+  claim if -1000.0 <= depth <= 0.0 { result <= 0 }
+
+  (depth * F64(parts_a_grain)).round().to_int_clamped()
 }
 
 // The first and last grains that a cut from `low` to `high` can weaken.
@@ -87,6 +139,9 @@ fn grains_round(low: F64, high: F64, limit: Size) -> (Int, Int) {
 
 // Close to the face's edge, this is about how far inside it the point is.
 fn depth_in_face(point: Point) -> F64 {
+  require point.x.abs() <= 80.0 and point.y.abs() <= 70.0
+  claim if point.x.abs() >= 69.0 or point.y.abs() >= 55.0 { -1000.0 <= result <= 0.0 }
+
   (across, down) = (point.x.abs() / face_half_width, point.y.abs() / face_half_height)
   (1.0 - across * across * across - down * down * down) * face_half_height / 3.0
 }

@@ -1,3 +1,4 @@
+import math { tau }
 import ./grid { place_of }
 
 // Four slots round a square of shell, whose middle is at the origin.
@@ -35,5 +36,34 @@ test "no cut reaches past the face" (cut: Cut) {
   expect not shell.is_held[grain_at(cut.x, cut.y)]
   for grain, is_held in shell.is_held {
     if not is_held { expect depth_inside(face_edge, place_of(grain)) > -0.5 }
+  }
+}
+
+// How many times an outline goes round a point, by adding up the angles of its edges. This shares
+// nothing with `depth_inside`, which counts crossings.
+fn laps_round(outline: [Point], x: F64, y: F64) -> F64 {
+  var angle = 0.0
+  for index, from in outline {
+    to = outline[(index + 1) % outline.size]
+    (ax, ay, bx, by) = (from.x - x, from.y - y, to.x - x, to.y - y)
+    angle += (ax * by - ay * bx).atan2(ax * bx + ay * by)
+  }
+
+  angle.abs() / tau
+}
+
+fn is_within(cut: Cut, x: F64, y: F64) -> Bool {
+  (x.abs() / 68.0).powi(3) + (y.abs() / 54.0).powi(3) < 1.0
+    and laps_round(cut.outline(), x, y) > 0.5
+}
+
+// A grain that's within a hair of an edge may go either way.
+test "a cutter takes the grains that are inside both it and the face, and no others" (cut: Cut) {
+  shell = Shell([cut])
+  for grain in 0..grain_count by 7 {
+    place = place_of(grain)
+    is_cut = shell.depths[grain] > 0
+    hairs = [(0.0, 0.0), (0.02, 0.0), (-0.02, 0.0), (0.0, 0.02), (0.0, -0.02)]
+    expect hairs.any(((x, y)) => is_within(cut, place.x + x, place.y + y) == is_cut)
   }
 }
