@@ -37,6 +37,7 @@ pub fn likeness(carved: Sheet, wanted: Sheet) -> Percent {
 
 // A mark for each portrait, in order.
 pub fn marks(pumpkin: Pumpkin, portraits: [Portrait]) -> List<Percent> {
+  claim never panics
   claim result.size == portraits.size
   claim every index, portrait in portraits {
     result[index] == mark(pumpkin.face_on(portrait.day), portrait)

@@ -47,6 +47,7 @@ const spread_a_day = 0.005
 
 // How far the shell has moved since it was carved.
 pub type Sag { drops: List<F64>, spread: F64 }
+  claim @drops.size == knot_count
 
 pub fn Sag.fresh() -> Sag { Sag { drops: List.filled(knot_count, 0.0), spread: 1.0 } }
 
@@ -68,6 +69,8 @@ pub fn Sag.moved_outline(self, outline: [Point]) -> Outline { outline.map(point 
 
 // The knot before this distance, and the share of the way from there to the next.
 fn between_knots(grains: F64, count: Int) -> (Int, F64) {
+  require count >= 2
+
   position = grains / F64(spacing)
   knot = position.floor().to_int_clamped(0, count - 2)
   (knot, position - F64(knot))

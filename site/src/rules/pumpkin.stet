@@ -13,7 +13,12 @@ pub type Pumpkin {
 }
   claim @sags.size == last_day + 1
 
-pub fn Pumpkin.new(cuts: [Cut]) -> Pumpkin { aged(Shell(cuts)) }
+pub fn Pumpkin.new(cuts: [Cut]) -> Pumpkin {
+  // No cuts can crash the page, whether they come from a link or from storage.
+  claim never panics
+
+  aged(Shell(cuts))
+}
 
 fn aged(shell: Shell) -> Pumpkin {
   Pumpkin {

@@ -26,6 +26,7 @@ pub data Round {
 pub fn Round.is_free(self) -> Bool { @days.is_empty() }
 
 pub fn Round.portraits(self) -> List<Portrait> {
+  claim never panics
   claim result.map(portrait => portrait.day) == @days
 
   (first, later) = (Pumpkin(@champion + @decoys), Pumpkin(@champion))

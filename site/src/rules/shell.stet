@@ -18,16 +18,13 @@ pub type Shell { pub readonly depths: List<Int>, pub readonly is_held: List<Bool
   claim @depths.size == grain_count and @is_held.size == grain_count
   // The shell that's left is exactly the shell that's still joined to the back of the pumpkin.
   claim every grain in 0..grain_count { @is_held[grain] == is_joined(cut_grains(@depths), grain) }
+  // However it's carved, the shell round the face stays.
+  claim every grain in 0..grain_count { not is_in_rim(grain) or @is_held[grain] }
 
 pub fn Shell.new(cuts: [Cut]) -> Shell {
   // A grain is cut just if one of the cuts takes it.
   claim every grain in 0..grain_count {
     (result.depths[grain] > 0) == any cut in cuts { depths_of(cut)[grain] > 0 }
-  }
-
-  // However it's carved, the shell round the face stays.
-  claim every grain in 0..grain_count {
-    if is_in_rim(grain) { result.is_held[grain] }
   }
 
   depths = deepest(cuts)
