@@ -1,5 +1,8 @@
 import test_tabs { css, open_tab, wait }
-import ./helpers { click_at, is_lit }
+import ./helpers { carve, click_at, is_lit }
+import ./rules/cutters { Cut }
+import ./rules/geometry { Point }
+import ./rules/pumpkin { Pumpkin }
 
 with test_tabs
 
@@ -15,6 +18,29 @@ test "the slider ages the face, and takes it back" {
   tab.type("Day", "0")
   wait(1s)
   expect is_lit(tab, 28, -24) and not is_lit(tab, 29, 0)
+}
+
+test "on each day the page draws that day's face, whichever day it came from" {
+  set_time_limit(120s)
+  tab = open_tab("/?round=own-patch")
+  tab.set_frame_rate(2)
+
+  // Out on the cheek, this sinks by about two grains a day.
+  eye = Cut { cutter: :circle, x: 48, y: -10 }
+  carve(tab, [eye])
+  tab.press("escape")
+  tab.hover("Day")
+  pumpkin = Pumpkin([eye])
+  for day in [5, 10, 0, 9, 1, 2, 8, 7, 3, 6, 4] {
+    tab.type("Day", "{day}")
+    wait(2s)
+    (top, bottom) = (Point { x: 48.0, y: -21.0 }, Point { x: 48.0, y: 1.0 })
+    for (lip, inward) in [(top, 1), (bottom, -1)] {
+      place = pumpkin.sags[day].moved(lip)
+      (x, y) = (place.x.round().to_int_clamped(), place.y.round().to_int_clamped())
+      expect is_lit(tab, x, y + inward) and not is_lit(tab, x, y - inward)
+    }
+  }
 }
 
 test "the days play through to the last, unless they're paused" {

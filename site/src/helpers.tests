@@ -71,12 +71,12 @@ pub fn call_the_judge(tab: BrowserTab) -> Text {
   tab.texts(css(".verdict h2")).join("")
 }
 
-// On day 10 a portrait's card is 166 grains wide, and the pumpkin's middle is 83 across and 48
-// down.
-pub fn color_on_card(tab: BrowserTab, x: Int, y: Int) -> (Int, Int, Int) {
-  card = css("#portrait-10")
+// A portrait's card is 166 grains wide. The pumpkin's middle is 83 across and 58 down on the first
+// night's, and a grain higher for each day after that.
+pub fn color_on_card(tab: BrowserTab, x: Int, y: Int, day: Int = 10) -> (Int, Int, Int) {
+  card = css("#portrait-{day}")
   scale = tab.bounding_box(card).width / 166.0
-  color = tab.color_at(card, F64(x + 83) * scale, F64(y + 48) * scale)
+  color = tab.color_at(card, F64(x + 83) * scale, F64(y + 58 - day) * scale)
   (color.r, color.g, color.b)
 }
 

@@ -1,5 +1,7 @@
 import test_tabs { css, open_tab, wait }
-import ../helpers { blue, click_at, color_on_card, drag, gold, marks_shown, red }
+import ../helpers { blue, carve, click_at, color_on_card, drag, gold, marks_shown, red }
+import ../rules/contest { rounds }
+import ../rules/pumpkin { Pumpkin }
 
 with test_tabs
 
@@ -25,7 +27,30 @@ test "the mark is for the portrait's day, wherever the slider is" {
 }
 
 test "a click on a portrait goes to its day" {
-  tab = open_tab("/")
-  tab.click(css(".portrait"))
-  expect tab.value("Day") == "10"
+  (round, label, day) = each(
+    ("old-faithful", "Day 10", "10"),
+    ("fair-weather-friend", "First night", "0"),
+    ("sweet-tooth", "Day 4", "4"),
+    ("sweet-tooth", "Day 10", "10"),
+  )
+  tab = open_tab("/?round={round}")
+  tab.type("Day", "7")
+  expect tab.count(css(".portrait[aria-pressed=true]")) == 0
+  tab.click(css(".portrait .day", text: label))
+  expect tab.value("Day") == day and tab.texts(css(".portrait[aria-pressed=true] .day")) == [label]
+}
+
+test "each card shows both faces as they are on its own day" {
+  (round, day) = each((rounds[3], 0), (rounds[5], 4))
+  tab = open_tab("/?round={round.id}")
+  eye = round.champion[1]
+  sags = Pumpkin(round.champion).sags
+  heights = sags.map(sag => sag.moved(eye.middle()).y.round().to_int_clamped())
+  (then, last) = (heights[day], heights[10])
+  expect color_on_card(tab, eye.x, then, day: day) == blue
+  carve(tab, round.champion)
+  expect color_on_card(tab, eye.x, then, day: day) == gold
+  expect not [gold, red, blue].has(color_on_card(tab, eye.x, last, day: day))
+  expect color_on_card(tab, eye.x, last) == gold
+    and not [gold, red, blue].has(color_on_card(tab, eye.x, then))
 }

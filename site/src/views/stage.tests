@@ -64,6 +64,30 @@ test "a touch that's interrupted is taken back" {
   expect_openings(tab, 2)
 }
 
+test "a drag ends where it is when the window loses the focus" {
+  tab = open_tab("/")
+  point_to(tab, 28, -18)
+  tab.pointer_down()
+  point_to(tab, 28, 20)
+
+  // The button is let go in another window, so the page never hears of it.
+  tab.hide()
+  tab.show()
+  point_to(tab, -20, 20)
+  expect is_lit(tab, 32, 22) and not is_lit(tab, -16, 22) and tab.is_enabled("Undo")
+
+  // It does so every time, and the cut is saved.
+  tab.pointer_up()
+  point_to(tab, 28, 20)
+  tab.pointer_down()
+  point_to(tab, -20, 20)
+  tab.hide()
+  tab.show()
+  point_to(tab, 28, 20)
+  tab.reload()
+  expect is_lit(tab, -16, 22) and not is_lit(tab, 32, 22)
+}
+
 test "a second finger neither cuts nor steals the drag" {
   tab = open_touch_tab()
   touch_at(tab, 28, -18)
