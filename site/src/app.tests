@@ -57,6 +57,18 @@ test "the days play through to the last, unless they're paused" {
   expect tab.value("Day") == "10" and tab.is_visible("Play the ten days")
 }
 
+test "the keys step a day at a time, and stop at the first and the last" {
+  tab = open_tab("/")
+  tab.set_frame_rate(2)
+  tab.press("a")
+  expect tab.value("Day") == "0"
+  tab.type("Day", "10")
+  for (key, day) in [("d", "10"), ("a", "9"), ("a", "8"), ("d", "9")] {
+    tab.press(key)
+    expect tab.value("Day") == day
+  }
+}
+
 test "the help lists the keys, which do nothing while it's open" {
   tab = open_tab("/")
   tab.click("How to play")

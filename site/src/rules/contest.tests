@@ -7,6 +7,12 @@ fn score_of(round: Round, cuts: [Cut]) -> Int { score(marks(Pumpkin(cuts), round
 
 expect Set.of(rounds.map(round => round.id)).size == rounds.size
 
+test "each round leads to the next, the last to the player's own patch, and a dare nowhere" {
+  for index in 1..rounds.size { expect round_after(rounds[index - 1]) == rounds[index] }
+  expect round_after(rounds[rounds.size - 1]) == own_patch
+  expect round_after(Round { ..rounds[0], id: "dare-010436282405" }) is none
+}
+
 // Saved cuts and ribbons are filed under a round's id, and were made for its portraits.
 const recorded_rounds: Str = embed "recorded/rounds.txt"
 

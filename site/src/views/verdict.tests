@@ -46,6 +46,39 @@ test "with two portraits, the worse one decides" {
   expect tab.attribute(css(".filled"), "style") == "width: 58%;"
   expect call_the_judge(tab) == "No ribbon this time"
   expect tab.texts(css(".verdict li")) == ["First night: 75%", "Day 10: 58%"]
+  expect tab.count(css(".won")) == 0
+}
+
+test "a round that's judged on day 4 gets that day's mark" {
+  tab = open_tab("/?round=sweet-tooth")
+  tab.set_frame_rate(2)
+  carve(tab, rounds[5].champion.map(cut => cut.moved_to(cut.x + 2, cut.y + 1)))
+  expect call_the_judge(tab) == "Yellow ribbon"
+  expect tab.texts(css(".verdict li")) == ["Day 4: 75%", "Day 10: 70%"]
+  tab.click("Keep carving")
+  expect tab.name_of(css(".won")) == "Round 6: Sweet Tooth, yellow ribbon"
+}
+
+test "the judge marks the pumpkin that's there on day 10, and not the one that was entered" {
+  tab = open_tab("/")
+  tab.set_frame_rate(2)
+  click_at(tab, 0, 16)
+  tab.click("Call the judge")
+  wait(1s)
+  tab.click("Undo")
+  wait(3s)
+  expect tab.texts(css(".verdict h2")) == ["No ribbon this time"] and tab.count(css(".won")) == 0
+}
+
+test "a judge who was called to one round doesn't judge another" {
+  tab = open_tab("/")
+  tab.set_frame_rate(2)
+  tab.click("Call the judge")
+  wait(1s)
+  tab.click("Round 2: Forty Winks")
+  tab.type("Day", "10")
+  wait(5s)
+  expect tab.count(css(".verdict")) == 0
 }
 
 test "pausing, or leaving the round, withdraws the pumpkin" {
