@@ -117,7 +117,10 @@ test "going Back in the middle of a drag carries nothing into the other round" {
   expect_openings(tab, 3)
   tab.back()
   point_to(tab, 10, 30)
-  tab.press("escape")
+
+  // The days' keys do nothing during a drag, so this shows that it's over.
+  tab.press("d")
+  expect tab.value("Day") == "1"
   tab.pointer_up()
   expect tab.is_visible("Cuts: 0 of 4") and tab.is_disabled("Undo")
   tab.forward()
