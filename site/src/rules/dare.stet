@@ -22,7 +22,7 @@ pub fn code_for(cuts: [Cut]) -> Text {
   codec.hex(bytes)
 }
 
-// This is none if the code is damaged or has been cut short.
+// This is none if the code doesn't spell a carving, as when it has been cut short.
 pub fn round_from(code: Str) -> Round? {
   claim never panics
 

@@ -40,7 +40,7 @@ pub fn marks(pumpkin: Pumpkin, portraits: [Portrait]) -> List<Percent> {
   claim never panics
   claim result.size == portraits.size
   claim every index, portrait in portraits {
-    result[index] == mark(pumpkin.face_on(portrait.day), portrait)
+    result[index] == likeness(Sheet(pumpkin.face_on(portrait.day)), Sheet(portrait.face))
   }
 
   portraits.map(portrait => mark(pumpkin.face_on(portrait.day), portrait))

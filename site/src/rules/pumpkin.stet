@@ -14,7 +14,7 @@ pub type Pumpkin {
   claim @sags.size == last_day + 1
 
 pub fn Pumpkin.new(cuts: [Cut]) -> Pumpkin {
-  // No cuts can crash the page, whether they come from a link or from storage.
+  // Any cuts at all may arrive, from a link or from storage.
   claim never panics
 
   aged(Shell(cuts))
