@@ -142,7 +142,6 @@ pub proof fn cutting_never_joins(was_cut: [Bool], is_cut: [Bool], grain: Int) {
     if walk.steps >= 0 and leads_back(is_cut, grain, walk.steps) { is_joined(was_cut, grain) }
   } by {
     walk_was_there(was_cut, is_cut, grain, walk.steps)
-    walk_joins(was_cut, grain, walk)
   }
 }
 
@@ -175,9 +174,7 @@ pub proof fn rim_is_joined(is_cut: [Bool], grain: Int) {
   decreases grain
   claim is_joined(is_cut, grain)
 
-  if grain == back {
-    walk_joins(is_cut, grain, Walk { steps: 0 })
-  } else {
+  if grain != back {
     nearer = if is_in_rim(grain - 1) { grain - 1 } else { grain - columns }
     rim_is_joined(is_cut, nearer)
     neighbor_joins(is_cut, nearer, grain)

@@ -100,11 +100,7 @@ fn depths_of(cut: Cut) -> List<Int> {
   for y in top..=bottom {
     invariant spares_rim(depths)
 
-    for x in left..=right {
-      invariant spares_rim(depths)
-
-      depths[grain_at(x, y)] = depth_at(outline, x, y)
-    }
+    for x in left..=right { depths[grain_at(x, y)] = depth_at(outline, x, y) }
   }
 
   depths
