@@ -86,7 +86,7 @@ test "whatever is carved, no part of the face rises overnight" (all: [Cut; 12], 
   sags = age(Shell(all[..count % 13]))
   for day in 1..=last_day {
     for knot in 0..knot_count {
-      if y_of(knot) <= 50 { expect sags[day].drops[knot] >= sags[day - 1].drops[knot] }
+      if y_of(knot) <= 55 { expect sags[day].drops[knot] >= sags[day - 1].drops[knot] }
     }
   }
 }

@@ -54,6 +54,10 @@ pub fn Round.cut_limit(self) -> Size {
 pub fn Round.bench_with(self, cuts: [Cut]) -> Bench {
   claim result.cutters == @cutters() and result.limit == @cut_limit()
 
+  claim if cuts.size <= result.limit and every cut in cuts { result.cutters.has(cut.cutter) } {
+    result.cuts == cuts
+  }
+
   // The round's own rules never keep a player from its champion's carving.
   claim if not @is_free() and cuts == @champion { result.cuts == cuts }
 
