@@ -57,6 +57,14 @@ test "a tab that missed another's ribbon doesn't erase it" {
   expect tab.is_visible("Cuts: 3 of 4")
 }
 
+test "a tab that missed another's carving doesn't save over it" {
+  tab = open_tab("/?round=own-patch")
+  tab.store(:local, "progress", earlier_visit, is_heard: false)
+  tab.click("Make cut 1")
+  tab.reload()
+  expect tab.value("The dare's link").ends_with("/?dare=02041d1e2b08083b412205")
+}
+
 test "two tabs that wait for the judge at the same time both keep their ribbons" {
   (first, second) = (open_tab("/"), open_tab("/?dare=010536142405"))
   click_at(first, 0, 16)
