@@ -1,6 +1,6 @@
 // What's kept between visits.
-import test_tabs { BrowserTab, css, open_blank_tab, open_tab }
-import ../helpers { call_the_judge, click_at, expect_openings, marks_shown }
+import test_tabs { BrowserTab, css, open_blank_tab, open_tab, wait }
+import ../helpers { call_the_judge, click_at, drag, expect_openings, marks_shown }
 
 with test_tabs
 
@@ -63,6 +63,48 @@ test "a tab that missed another's carving doesn't save over it" {
   tab.click("Make cut 1")
   tab.reload()
   expect tab.value("The dare's link").ends_with("/?dare=02041d1e2b08083b412205")
+}
+
+test "whatever a tab that missed a save does next, it takes up the newer carving" {
+  set_time_limit(120s)
+  tab = open_tab("/?round=sweet-tooth")
+  tab.set_frame_rate(2)
+
+  // This leaves a cut selected, with a step to undo and one to redo.
+  click_at(tab, 20, 0)
+  for key in ["down", "ctrl+z"] { tab.press(key) }
+  tab.store(:local, "progress", earlier_visit, is_heard: false)
+  match each(
+    "stamp",
+    "drag",
+    "slide",
+    "Nudge up",
+    "Mirror",
+    "Remove",
+    "Undo",
+    "Redo",
+    "Start over",
+  ) {
+    "stamp" => click_at(tab, -30, 0)
+    "drag" => drag(tab, (20, 0), (20, 30))
+    "slide" => tab.type("Size", "9")
+    button => tab.click(button)
+  }
+
+  expect marks_shown(tab) == ["68% alike", "59% alike"] and tab.is_disabled("Undo")
+  tab.reload()
+  expect marks_shown(tab) == ["68% alike", "59% alike"]
+}
+
+test "a verdict is all about one carving, even if a save was missed while the judge waited" {
+  tab = open_tab("/?dare=02041d1e2b08083b412205")
+  tab.set_frame_rate(2)
+  tab.click("Make cut 1")
+  tab.click("Call the judge")
+  tab.store(:local, "progress", earlier_visit, is_heard: false)
+  wait(4s)
+  expect tab.texts(css(".verdict li")) == ["Day 10: 75%"]
+  expect tab.texts(css(".verdict h2")) == ["Red ribbon"]
 }
 
 test "two tabs that wait for the judge at the same time both keep their ribbons" {
