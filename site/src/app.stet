@@ -19,6 +19,9 @@ import ./views/verdict { JudgesTable }
 claim never uses Storage.set except [saved.keep_cuts, saved.keep_score]
 claim never uses saved.keep_score except [judging.call_the_judge]
 
+// Cuts are only saved by the function that first takes up what other tabs have carved.
+claim never uses saved.keep_cuts except [workshop.save]
+
 view Page() {
   <div class="page dark" on.keydown={commands.press(event)}>
     <header>

@@ -26,6 +26,7 @@ pub action call_the_judge() {
 }
 
 fn give_verdict() {
+  saved.read_again()
   points = score(workshop.marks)
   saved.keep_score(workshop.round.id, points)
   marks =

@@ -9,6 +9,10 @@ live slot = storage.slot("progress", Progress(), on.outside_change: workshop.cat
 
 pub live so_far = @slot.value
 
+// A tab that's frozen, or kept for Back, doesn't hear of the others' saves. This takes up any that
+// it missed, which may replace what's on the bench.
+pub fn read_again() { @slot.read_again() }
+
 pub fn keep_cuts(id: Str, cuts: [Cut]) { @slot.change(it => it.keep_cuts(id, cuts)) }
 
 pub fn keep_score(id: Str, points: Percent) { @slot.change(it => it.keep_score(id, points)) }

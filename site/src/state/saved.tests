@@ -130,6 +130,17 @@ test "carving goes on when the browser's storage is full" {
   expect marks_shown(tab) == ["100% alike"]
 }
 
+test "cuts that didn't fit in storage are saved once there's room" {
+  tab = come_back_to("/?round=own-patch")
+  tab.set_storage_full(true)
+  for place in ["Make cut 3", "Make cut 4", "Cut 1: moon"] { tab.click(place) }
+  tab.click("Round 2: Forty Winks, red ribbon")
+  tab.set_storage_full(false)
+  tab.click("Make cut 1")
+  tab.visit("/?round=own-patch")
+  expect tab.is_visible("Cuts: 4 of 12")
+}
+
 test "saved text that can't be read is set aside, and not erased" {
   damaged = earlier_visit.replace("fangs", "tusks")
   tab = open_blank_tab()

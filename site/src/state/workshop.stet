@@ -52,6 +52,7 @@ pub fn settle() {
 }
 
 fn save() {
+  saved.read_again()
   if @bench.cuts != @settled.cuts { saved.keep_cuts(@round.id, @bench.cuts) }
   @settled = @bench
 }
