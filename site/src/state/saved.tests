@@ -141,6 +141,13 @@ test "cuts that didn't fit in storage are saved once there's room" {
   expect tab.is_visible("Cuts: 4 of 12")
 }
 
+test "a saved cut that can't be read costs no ribbon, and no other cut" {
+  tab = open_blank_tab()
+  tab.store(:local, "progress", earlier_visit.replace("triangle", "star"))
+  tab.visit("/?round=sweet-tooth")
+  expect tab.count(css(".won")) == 8 and tab.is_visible("Cuts: 3 of 5")
+}
+
 test "saved text that can't be read is set aside, and not erased" {
   damaged = earlier_visit.replace("fangs", "tusks")
   tab = open_blank_tab()
