@@ -148,6 +148,36 @@ test "a saved cut that can't be read costs no ribbon, and no other cut" {
   expect tab.count(css(".won")) == 8 and tab.is_visible("Cuts: 3 of 5")
 }
 
+// What the page saves if it opens with this text, and a cut is then made in round 2.
+fn saved_after_a_cut(tab: BrowserTab, text: Str) -> Text? {
+  tab.store(:local, "progress", text, is_heard: false)
+  tab.reload()
+  tab.click("Make cut 1")
+  tab.stored(:local, "progress")
+}
+
+test "wherever an unreadable cut, carving or score is, all the rest is kept" {
+  set_time_limit(120s)
+  tab = open_tab("/?round=forty-winks")
+  whole = saved_after_a_cut(tab, earlier_visit)
+  bad_cuts = [`{"cutter": "star"},`, `{"cutter": "leaf", "x": 55},`, `{"size": 2},`, "null,"]
+  bad_entries = [`"ninth": 101,`, `"ninth": "blue",`, `"ninth": {},`]
+  lines = earlier_visit.lines()
+  for index, line in lines {
+    bad = if line.contains("cutter") {
+      bad_cuts[index % 4]
+    } else if line.starts_with(`    "`) {
+      bad_entries[index % 3]
+    } else {
+      continue
+    }
+
+    damaged = (lines[..index] + [bad] + lines[index..]).join("\n")
+    expect saved_after_a_cut(tab, damaged) == whole
+    expect tab.stored(:local, "progress.replaced") == damaged
+  }
+}
+
 test "saved text that can't be read is set aside, and not erased" {
   damaged = earlier_visit.replace("fangs", "tusks")
   tab = open_blank_tab()
