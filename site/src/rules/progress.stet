@@ -14,6 +14,34 @@ pub Progress is Json
 
 pub fn Progress.new() -> Progress { Progress {} }
 
+// Reads saved text, and leaves out any cut or score that makes no sense, such as a cut from a later
+// version's cutter. This is none if the text isn't progress at all.
+pub fn Progress.from_text(text: Str) -> Progress? {
+  json.try_decode<Progress>(text) else try readable_parts(text)
+}
+
+fn readable_parts(text: Str) -> Progress? {
+  saved = json.parse(text) catch _ { return none }
+  (carvings, bests) = (saved.at("carvings").as_object(), saved.at("bests").as_object())
+  if carvings is none and bests is none { return none }
+
+  var progress = Progress()
+  for carving in carvings?.list() else [] {
+    listed = carving.value.as_list() else continue
+    cuts = listed.filter_map(cut => json.try_decode<Cut>(cut.json()))
+
+    // If none of its cuts can be read, the round starts over, with any that it begins with.
+    if cuts.is_empty() and listed.count() > 0 { continue }
+    progress.keep_cuts(carving.name, cuts)
+  }
+
+  for best in bests?.list() else [] {
+    progress.keep_score(best.name, Percent.of(best.value.as_int() else continue) else continue)
+  }
+
+  progress
+}
+
 pub fn Progress.cuts_for(self, round: Round) -> List<Cut> {
   @carvings.get(round.id) else round.first_cuts()
 }

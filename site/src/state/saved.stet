@@ -5,7 +5,12 @@ import ../rules/judge { Percent }
 import ../rules/progress { Progress }
 import ./workshop
 
-live slot = storage.slot("progress", Progress(), on.outside_change: workshop.catch_up())
+live slot = storage.slot(
+  "progress",
+  Progress(),
+  from_text: Progress.from_text,
+  on.outside_change: workshop.catch_up(),
+)
 
 pub live so_far = @slot.value
 

@@ -179,10 +179,14 @@ test "wherever an unreadable cut, carving or score is, all the rest is kept" {
 }
 
 test "saved text that can't be read is set aside, and not erased" {
-  damaged = earlier_visit.replace("fangs", "tusks")
+  (damaged, key): (Text, Str) = each(
+    (earlier_visit.replace("fangs", "tusks"), "progress.replaced"),
+    (earlier_visit.first_bytes(500), "progress.unread"),
+    ("[1, 2]", "progress.unread"),
+  )
   tab = open_blank_tab()
   tab.store(:local, "progress", damaged)
   tab.visit("/")
   click_at(tab, 0, 16)
-  expect tab.stored(:local, "progress.unread") == damaged
+  expect tab.stored(:local, key) == damaged
 }
