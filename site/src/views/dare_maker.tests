@@ -31,6 +31,13 @@ test "a friend who opens a dare gets its portrait but not its cuts, and can win 
   expect call_the_judge(friend) == "Blue ribbon" and not friend.is_visible("Next round")
 }
 
+test "an arrow key in the link's box doesn't move the cut" {
+  tab = open_tab("/?round=own-patch")
+  tab.click("Make cut 1")
+  tab.press_in("The dare's link", "left")
+  expect tab.value("The dare's link").ends_with("=010036282405")
+}
+
 test "a damaged dare says so, and opens the first round" {
   tab = open_tab("/?dare=0208005025")
   expect tab.is_visible("That dare's link is damaged, so here's the contest instead.")
