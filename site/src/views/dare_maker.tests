@@ -2,6 +2,7 @@ import test_tabs { css, open_tab }
 import ../helpers { call_the_judge, carve, color_on_card, expect_openings, gold, marks_shown }
 import ../rules/cutters { Cut }
 import ../rules/pumpkin { Pumpkin }
+import ../state/commands
 
 with test_tabs
 
@@ -36,6 +37,20 @@ test "an arrow key in the link's box doesn't move the cut" {
   tab.click("Make cut 1")
   tab.press_in("The dare's link", "left")
   expect tab.value("The dare's link").ends_with("=010036282405")
+}
+
+test "no shortcut acts from inside the link's box" {
+  tab = open_tab("/?round=own-patch")
+  tab.click("Make cut 1")
+
+  // After these, every command has something to do.
+  for key in ["right", "right", "ctrl+z", "d"] { tab.press(key) }
+  tab.focus("The dare's link")
+  before = (tab.screen(), tab.value("The dare's link"))
+  for keys in commands.keyed.map(it => it.keys.replace("mod", "ctrl")) + ["backspace"] {
+    tab.press(keys)
+    expect (tab.screen(), tab.value("The dare's link")) == before
+  }
 }
 
 test "a damaged dare says so, and opens the first round" {
