@@ -32,7 +32,13 @@ pub view DareMaker() {
   if workshop.bench.cuts.is_empty() {
     <p class="brief">"Make a cut, and your link will appear here."</p>
   } else {
-    <input aria-label="The dare's link" readonly value={@link}/>
+    // The page's shortcuts only leave a field its keys if it can be typed in.
+    <input
+      aria-label="The dare's link"
+      readonly
+      value={@link}
+      on.keydown={event.stop_propagation()}
+    />
     <button class="primary" on.click={copy_link(@link)}>
       <Icon name={icons.link}/>"Copy the dare"
     </button>
