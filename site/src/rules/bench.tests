@@ -31,6 +31,14 @@ test "a cut is mirrored only once, and not onto itself" {
   expect bench.cuts == [eye, mouth, Cut { cutter: :leaf, x: -20, y: -10, turn: -3 }]
 }
 
+test "an upright slot on the middle line is its own mirror image" {
+  nose = Cut { cutter: :slot, turn: 18 }
+  var bench = bench_with([nose])
+  bench.select(0)
+  bench.mirror()
+  expect bench.cuts == [nose]
+}
+
 test "removing twice takes only the selected cut" {
   var bench = bench_with([eye, mouth])
   bench.select(0)
