@@ -62,6 +62,16 @@ pub fn Bench.stamp(edit self, place: Point) {
 }
 
 pub fn Bench.can_mirror(self) -> Bool {
+  // Mirroring never spends a cut on the hole that another has made.
+  claim if result {
+    every cut in @cuts { not cut.is_same_hole(@hand.mirrored()) }
+  }
+
+  // With a cut to spare, it's allowed whenever the place across the face is free.
+  claim if @selected is not none and @cuts.size < @limit {
+    result or any cut in @cuts { cut.x == -@hand.x and cut.y == @hand.y }
+  }
+
   @selected is not none and not @is_full() and not @cuts.has(@hand.mirrored())
 }
 

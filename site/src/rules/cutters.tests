@@ -25,3 +25,20 @@ expect [0, 4, 10].map(size => circle.sized(size).size) == [1, 4, 9]
 expect circle.is_same_hole(circle.turned_to(7)) and not circle.is_same_hole(circle.sized(6))
 expect Cut { cutter: :slot, turn: -2 }.is_same_hole(Cut { cutter: :slot, turn: 34 })
 expect not Cut { cutter: :moon, turn: -2 }.is_same_hole(Cut { cutter: :moon, turn: 34 })
+
+// The claims about hints and mirroring rely on this. A circle is a polygon, so its corners may
+// stand a hair outside those of one that's turned.
+test "cuts are the same hole just when their outlines agree" (cut: Cut, other: Cut) {
+  turned = List.filled_by(73, notch => Cut { ..cut, turn: notch - 36 })
+  changed = [
+    Cut { ..cut, cutter: other.cutter },
+    Cut { ..cut, x: other.x },
+    Cut { ..cut, y: other.y },
+    Cut { ..cut, size: other.size },
+  ]
+  outline = cut.outline()
+  for rival in turned + changed {
+    agrees = rival.outline().all(corner => depth_inside(outline, corner).abs() < 0.1)
+    expect cut.is_same_hole(rival) == agrees
+  }
+}
