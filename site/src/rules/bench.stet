@@ -72,7 +72,9 @@ pub fn Bench.can_mirror(self) -> Bool {
     result or any cut in @cuts { cut.x == -@hand.x and cut.y == @hand.y }
   }
 
-  @selected is not none and not @is_full() and not @cuts.has(@hand.mirrored())
+  @selected is not none
+    and not @is_full()
+    and not @cuts.any(cut => cut.is_same_hole(@hand.mirrored()))
 }
 
 pub fn Bench.mirror(edit self) {

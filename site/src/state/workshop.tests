@@ -62,6 +62,9 @@ fn take_step(tab: BrowserTab, edit model: Model, step: Step, choice: Int) {
 fn change_cut(tab: BrowserTab, edit model: Model, step: Step, index: Int) {
   cut = model.cuts[index]
   twin = Cut { ..cut, x: -cut.x, turn: -cut.turn }
+  has_twin = model.cuts.any(
+    it => it == twin or (it.cutter == :circle and it == Cut { ..twin, turn: it.turn })
+  )
   (key, replacement, added): (Str, Cut?, Cut?) = match step {
     :left => ("left", Cut { ..cut, x: cut.x - 1 }, none)
     :right => ("right", Cut { ..cut, x: cut.x + 1 }, none)
@@ -71,7 +74,7 @@ fn change_cut(tab: BrowserTab, edit model: Model, step: Step, index: Int) {
     :turn_right => ("e", Cut { ..cut, turn: cut.turn + 1 }, none)
     :grow => ("w", Cut { ..cut, size: min(cut.size + 1, 9) }, none)
     :shrink => ("s", Cut { ..cut, size: max(cut.size - 1, 1) }, none)
-    :mirror => ("m", cut, if model.cuts.has(twin) or model.cuts.size == 12 { none } else { twin })
+    :mirror => ("m", cut, if has_twin or model.cuts.size == 12 { none } else { twin })
     else => ("delete", none, none)
   }
 
