@@ -92,6 +92,16 @@ test "pausing, or leaving the round, withdraws the pumpkin" {
   expect tab.count(css(".verdict")) == 0 and tab.count(css(".won")) == 0
 }
 
+test "the judge can be called again straight after a pause" {
+  tab = open_tab("/")
+  tab.set_frame_rate(2)
+  click_at(tab, 0, 16)
+  tab.click("Call the judge")
+  wait(1s)
+  tab.click("Pause")
+  expect call_the_judge(tab) == "Blue ribbon"
+}
+
 test "going Back closes the verdict" {
   tab = open_tab("/?round=forty-winks")
   tab.set_frame_rate(2)
