@@ -102,6 +102,31 @@ test "the judge can be called again straight after a pause" {
   expect call_the_judge(tab) == "Blue ribbon"
 }
 
+test "however and whenever the pumpkin is withdrawn, the judge is gone at once, and for good" {
+  set_time_limit(120s)
+  tab = open_tab("/")
+  tab.set_frame_rate(2)
+
+  // The days take 2.8 seconds to pass, and the judge then looks for 0.7 more.
+  time = each(1s, 3s)
+  for way in ["key", "slider", "pumpkin", "Triangle", "Round 2: Forty Winks"] {
+    tab.click("Call the judge")
+    wait(time)
+    expect tab.is_visible("The judge is on the way…")
+    match way {
+      "key" => tab.press("a")
+      "slider" => tab.type("Day", "2")
+      "pumpkin" => click_at(tab, 0, 16)
+      button => tab.click(button)
+    }
+
+    tab.type("Day", "10")
+    expect not tab.is_visible("The judge is on the way…")
+    wait(1s)
+    expect tab.count(css(".verdict")) == 0
+  }
+}
+
 test "going Back closes the verdict" {
   tab = open_tab("/?round=forty-winks")
   tab.set_frame_rate(2)
