@@ -19,11 +19,12 @@ pub action call_the_judge() {
   Window.scroll_into_view("stage")
   calendar.play()
   await until not calendar.play.running
-  await sleep(700ms)
-
-  // Going back to an earlier day, or to another round, withdraws the pumpkin.
-  if calendar.day == last_day and workshop.round.id == entered { give_verdict() }
+  await race(() => await sleep(700ms), () => { await until is_withdrawn(entered) })
+  if not is_withdrawn(entered) { give_verdict() }
 }
+
+// Going back to an earlier day, or to another round, withdraws the pumpkin.
+fn is_withdrawn(entered: Str) -> Bool { calendar.day != last_day or workshop.round.id != entered }
 
 fn give_verdict() {
   saved.read_again()
