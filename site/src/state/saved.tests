@@ -41,6 +41,11 @@ test "a dare from an earlier visit has its cuts, its mark and its ribbon" {
   expect tab.name_of(css(".pinned svg")) == "Red ribbon"
 }
 
+test "a dare has the same cuts and ribbon if its link is in capitals" {
+  tab = come_back_to("/?dare=02041D1E2B08083B412205")
+  expect tab.is_visible("Cuts: 2 of 3") and tab.name_of(css(".pinned svg")) == "Red ribbon"
+}
+
 test "a player's own carving from an earlier visit makes the link that it made then" {
   tab = come_back_to("/?round=own-patch")
   expect tab.value("The dare's link").ends_with("/?dare=02041d1e2b08083b412205")
