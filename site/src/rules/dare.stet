@@ -38,8 +38,10 @@ pub fn round_from(code: Str) -> Round? {
       and dare.decoys.is_empty()
   }
 
-  // Its cuts and its ribbon are filed under its code.
-  claim if result is some(dare) { dare.id == "dare-{code}" }
+  // Its cuts and its ribbon are filed under its code in small letters, however the link spells it.
+  claim if result is some(dare) {
+    codec.hex_decoded(code) is some(bytes) and dare.id == "dare-{codec.hex(bytes)}"
+  }
 
   // Every carving of 1 to 12 cuts is accepted, and comes back as it was sent.
   claim every cuts: List<Cut> {
