@@ -7,6 +7,9 @@ fn score_of(round: Round, cuts: [Cut]) -> Int { score(marks(Pumpkin(cuts), round
 
 expect Set.of(rounds.map(round => round.id)).size == rounds.size
 
+// Saved ids are read in small letters.
+expect (rounds + [own_patch]).all(round => round.id == round.id.lower_ascii())
+
 test "each round leads to the next, the last to the player's own patch, and a dare nowhere" {
   for index in 1..rounds.size { expect round_after(rounds[index - 1]) == rounds[index] }
   expect round_after(rounds[rounds.size - 1]) == own_patch

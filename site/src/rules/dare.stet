@@ -57,7 +57,7 @@ pub fn round_from(code: Str) -> Round? {
   var champion = List<Cut>()
   for chunk in bytes[1..].chunks(bytes_a_cut) { champion.push(try cut_from(chunk)) }
   Round {
-    id: "dare-{code}",
+    id: "dare-{codec.hex(bytes)}",
     name: "A Friend's Dare",
     brief: "Someone carved a pumpkin, and this is what ten days made of it. Can you work out how they cut it?",
     champion,

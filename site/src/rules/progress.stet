@@ -17,7 +17,13 @@ pub fn Progress.new() -> Progress { Progress {} }
 // Reads saved text, and leaves out any cut or score that makes no sense, such as a cut from a later
 // version's cutter. This is none if the text isn't progress at all.
 pub fn Progress.from_text(text: Str) -> Progress? {
-  json.try_decode<Progress>(text) else try readable_parts(text)
+  found = json.try_decode<Progress>(text) else try readable_parts(text)
+
+  // Older progress may have a dare's id in capitals, or in several spellings.
+  var progress = Progress()
+  for id, cuts in found.carvings { progress.keep_cuts(id.lower_ascii(), cuts) }
+  for id, points in found.bests { progress.keep_score(id.lower_ascii(), points) }
+  progress
 }
 
 fn readable_parts(text: Str) -> Progress? {

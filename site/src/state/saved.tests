@@ -46,6 +46,16 @@ test "a dare has the same cuts and ribbon if its link is in capitals" {
   expect tab.is_visible("Cuts: 2 of 3") and tab.name_of(css(".pinned svg")) == "Red ribbon"
 }
 
+test "a dare that was saved in capitals keeps its cuts, and the best ribbon of any spelling" {
+  (small, capitals) = ("dare-02041d1e2b08083b412205", "dare-02041D1E2B08083B412205")
+  bests = each(`"ONE": 76, "TWO": 60`, `"TWO": 60, "ONE": 76`)
+  saved = earlier_visit.replace("\"{small}\": 76", bests).replace(small, "ONE")
+  tab = open_blank_tab()
+  tab.store(:local, "progress", saved.replace("ONE", capitals).replace("TWO", small))
+  tab.visit("/?dare=02041d1e2b08083b412205")
+  expect tab.is_visible("Cuts: 2 of 3") and tab.name_of(css(".pinned svg")) == "Red ribbon"
+}
+
 test "a player's own carving from an earlier visit makes the link that it made then" {
   tab = come_back_to("/?round=own-patch")
   expect tab.value("The dare's link").ends_with("/?dare=02041d1e2b08083b412205")
