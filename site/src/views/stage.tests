@@ -150,3 +150,15 @@ test "the cutter follows the pointer without cutting, and the right button doesn
   tab.hover("Hint")
   expect is_orange(tab, 5, 25)
 }
+
+// The dashed edge of the face runs down the cheek here. It's white, and skin has hardly any blue.
+fn shows_face_edge(tab: BrowserTab) -> Bool {
+  List.filled_by(9, y => color_at(tab, 68, y)).any(color => color.b > 50)
+}
+
+test "a cut that's made by the keys shows where the face ends" {
+  tab = open_tab("/")
+  expect not shows_face_edge(tab)
+  tab.press_in("Make cut 3", "enter")
+  expect shows_face_edge(tab)
+}
