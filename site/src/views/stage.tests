@@ -162,3 +162,23 @@ test "a cut that's made by the keys shows where the face ends" {
   tab.press_in("Make cut 3", "enter")
   expect shows_face_edge(tab)
 }
+
+test "the face's edge shows while a cut is being placed, by any means, and not afterward" {
+  tab = open_touch_tab()
+  for means in ["keys", "finger", "mouse", "hover"] {
+    match means {
+      "keys" => tab.press_in("Cut 1: triangle", "enter")
+      "finger" => {
+        touch_at(tab, 28, -18)
+        tab.finger_up()
+      }
+      "mouse" => click_at(tab, 28, -18)
+      else => point_to(tab, 0, 25)
+    }
+
+    expect shows_face_edge(tab)
+    tab.press("escape")
+    tab.hover("Hint")
+    expect not shows_face_edge(tab)
+  }
+}
