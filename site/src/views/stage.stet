@@ -62,7 +62,7 @@ fn paint(canvas: HTMLCanvasElement) {
 }
 
 fn paint_tools(pen: Pen) {
-  if @ghost is not none or workshop.held_by is not none { guides.paint_face_edge(pen) }
+  if @ghost is not none or workshop.bench.selected is not none { guides.paint_face_edge(pen) }
   if hints.shown is some(cut) { guides.paint_hint(pen, cut) }
   if @ghost is some(cut) { guides.paint_ghost(pen, cut) }
   if workshop.bench.selected is not none { guides.paint_cutter(pen, workshop.bench.hand) }
