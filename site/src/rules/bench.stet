@@ -46,17 +46,26 @@ pub fn Bench.pick_up(edit self, cutter: Cutter) {
 
 pub fn Bench.select(edit self, index: Int) {
   claim @cuts == old @cuts
+  claim if 0 <= index < @cuts.size { @selected == index }
 
   @hand = @cuts.get(index) else return
   @selected = index
 }
 
-pub fn Bench.let_go(edit self) { @selected = none }
+pub fn Bench.let_go(edit self) {
+  claim @cuts == old @cuts and @hand == old @hand
+
+  @selected = none
+}
 
 // Makes a new cut with the cutter in hand, unless there are none left.
 pub fn Bench.stamp(edit self, place: Point) {
   claim @cuts
-    == if old @is_full() { old @cuts } else { old @cuts + [(old @hand).moved_near(place)] }
+    == if old @cuts.size == @limit {
+      old @cuts
+    } else {
+      old @cuts + [(old @hand).moved_near(place)]
+    }
 
   @add(@hand.moved_near(place))
 }

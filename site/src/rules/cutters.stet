@@ -84,6 +84,11 @@ pub fn Cut.outline(self) -> Outline { @cutter.outline().map(point => @place(poin
 
 // Moves the cut as near to this place as it can go.
 pub fn Cut.moved_to(self, x: Int, y: Int) -> Cut {
+  // A cut can go to every place that a dare's link can name, and stays the same shape.
+  claim if -54 <= x <= 54 { result.x == x }
+  claim if -40 <= y <= 40 { result.y == y }
+  claim result.cutter == @cutter and result.turn == @turn and result.size == @size
+
   Cut { ..self, x: x.clamp(-reach_across, reach_across), y: y.clamp(-reach_down, reach_down) }
 }
 
