@@ -72,7 +72,6 @@ pub view Stage() {
   task repaint {
     restart on workshop.round,
       workshop.bench,
-      workshop.held_by,
       calendar.shown_day,
       @ghost,
       hints.shown,
