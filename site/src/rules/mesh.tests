@@ -133,7 +133,7 @@ test "the middle of a fallen piece neither weighs on the mesh nor props it" {
   expect mesh.level_springs[middle] == level_stiffness * level_share_in_opening
 }
 
-// The next two are where "less support, more slump" stops. README.md asks whether that's wanted.
+// The next two are where "less support, more slump" stops. A real pumpkin does the same.
 
 test "a bridge sinks less once it's cut from the cheek that was dragging it down" {
   bridge = [Cut { cutter: :slot, y: -10, size: 9 }, Cut { cutter: :slot, y: 12, size: 9 }]

@@ -24,7 +24,6 @@ test "a piece stays while one side holds it, and falls when that's cut" {
   expect List.filled_by(grain_count, grain => shell.has_dropped(grain)).count(it => it) == 23 * 23
 }
 
-// README.md asks whether this is wanted.
 test "two cuts that meet exactly leave a thread, which holds a piece until they overlap" {
   for (x, is_held) in [(22, true), (21, false)] {
     half = Cut { cutter: :slot, x, y: -15 }

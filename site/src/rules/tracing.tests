@@ -19,6 +19,12 @@ test "a ring leaves one opening, and drops the square inside it" {
   expect low.x.is_near(-11.1, 0.01) and high.y.is_near(11.1, 0.01)
 }
 
+test "the thread between two cuts that meet exactly is wide enough to draw" {
+  half = Cut { cutter: :slot, x: 22, y: -15 }
+  [left, right] = openings(Shell([half, half.mirrored()])) else panic("two openings")
+  expect bounds(left).1.x.is_near(-0.1, 0.01) and bounds(right).0.x.is_near(0.1, 0.01)
+}
+
 test "the outlines hold each open grain once, and no shell" (cuts: [Cut; 5]) {
   shell = Shell(cuts)
   outlines = openings(shell)
