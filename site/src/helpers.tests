@@ -1,6 +1,7 @@
 // Ways for the page tests to touch and read the pumpkin, by places in grains.
 import test_tabs { BrowserTab, TestColor, css, wait }
 import ./rules/cutters { Cut }
+import ./rules/progress { Progress }
 
 // The stage is 220 grains wide, and the pumpkin's middle is 110 across and 90 down.
 fn on_stage(tab: BrowserTab, x: Int, y: Int) -> (F64, F64) {
@@ -53,6 +54,22 @@ pub fn expect_openings(tab: BrowserTab, count: Int) {
 }
 
 pub fn marks_shown(tab: BrowserTab) -> List<Text> { tab.texts(css(".mark")) }
+
+// The day's name, and the color where the fresh stem is, which changes with every hour that's drawn.
+pub fn age_shown(tab: BrowserTab) -> (List<Text>, TestColor) {
+  (tab.texts(css("output")), color_at(tab, 1, -66))
+}
+
+// Goes to the last day, and waits for the picture to get there.
+pub fn let_it_sag(tab: BrowserTab) {
+  tab.click(css(".portrait .day", text: "Day 10"))
+  wait(2s)
+}
+
+pub fn saved_progress(tab: BrowserTab) -> Progress {
+  text = tab.stored(:local, "progress") else return Progress()
+  Progress.from_text(text) else panic("the page saved something that it can't read")
+}
 
 // Stamps each cut away from the others, and then drags it into place.
 pub fn carve(tab: BrowserTab, cuts: [Cut]) {

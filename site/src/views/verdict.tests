@@ -1,5 +1,5 @@
 import test_tabs { BrowserTab, css, open_tab, wait }
-import ../helpers { call_the_judge, carve, click_at, drag, marks_shown }
+import ../helpers { age_shown, call_the_judge, carve, click_at, drag, marks_shown, saved_progress }
 import ../rules/contest { rounds }
 
 with test_tabs
@@ -59,15 +59,22 @@ test "a round that's judged on day 4 gets that day's mark" {
   expect tab.name_of(css(".won")) == "Round 6: Sweet Tooth, yellow ribbon"
 }
 
-test "the judge marks the pumpkin that's there on day 10, and not the one that was entered" {
+test "an Undo after calling the judge withdraws the pumpkin" {
   tab = open_tab("/")
   tab.set_frame_rate(2)
+  first_night = age_shown(tab)
   click_at(tab, 0, 16)
   tab.click("Call the judge")
-  wait(1s)
+
+  // The last of these is in the pause on day 10.
+  wait(each(100ms, 2s, 3100ms))
   tab.click("Undo")
-  wait(3s)
-  expect tab.texts(css(".verdict h2")) == ["No ribbon this time"] and tab.count(css(".won")) == 0
+  wait(5s)
+  expect age_shown(tab) == first_night and marks_shown(tab) == ["19% alike"]
+  expect tab.count(css(".verdict")) == 0 and tab.count(css(".won")) == 0
+  expect saved_progress(tab).best_in("old-faithful") == 0
+  tab.click("Redo")
+  expect call_the_judge(tab) == "Blue ribbon" and tab.texts(css(".verdict li")) == ["Day 10: 100%"]
 }
 
 test "a judge who was called to one round doesn't judge another" {
