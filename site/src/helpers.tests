@@ -55,7 +55,8 @@ pub fn expect_openings(tab: BrowserTab, count: Int) {
 
 pub fn marks_shown(tab: BrowserTab) -> List<Text> { tab.texts(css(".mark")) }
 
-// The day's name, and the color where the fresh stem is, which changes with every hour that's drawn.
+// The day's name, and the color where the fresh stem is, which changes with every hour that's
+// drawn.
 pub fn age_shown(tab: BrowserTab) -> (List<Text>, TestColor) {
   (tab.texts(css("output")), color_at(tab, 1, -66))
 }

@@ -1,8 +1,9 @@
 // Only a fresh pumpkin is cut, so a change to the cuts goes back to the first night.
-import test_tabs { css, open_tab }
-import ../helpers { age_shown, click_at, let_it_sag, marks_shown, saved_progress }
+import test_tabs { BrowserTab, css, open_tab, wait }
+import ../helpers { age_shown, click_at, let_it_sag, marks_shown, point_to, saved_progress }
 import ../rules/contest { rounds }
 import ../rules/cutters { Cut }
+import ./commands { Command }
 
 with test_tabs
 
@@ -27,4 +28,95 @@ test "a nudge or an Undo goes back to the first night, and turning the next cut 
   for key in ["escape", "e"] { tab.press(key) }
   expect tab.texts(css("#turn")) == ["5°"] and marks_shown(tab) == ["55% alike"]
   expect age_shown(tab) == last_night and tab.value("Day") == "10"
+}
+
+// Leaves a cut selected, with one to spare, a step to undo and one to redo.
+fn give_every_tool_work(tab: BrowserTab) {
+  click_at(tab, 10, 20)
+  for key in ["down", "ctrl+z"] { tab.press(key) }
+}
+
+fn cuts_made(tab: BrowserTab) -> List<Cut> { saved_progress(tab).cuts_for(rounds[0]) }
+
+// A new command is tried here unless it's added to this list.
+const changes: List<Command> =
+  Command.all.filter(command => not (command is :let_go | :day_before | :day_after))
+
+test "every key that changes the cuts shows a fresh pumpkin at once" {
+  set_time_limit(120s)
+  tab = open_tab("/")
+  tab.set_frame_rate(1)
+  first_night = age_shown(tab)
+  give_every_tool_work(tab)
+  let_it_sag(tab)
+  before = cuts_made(tab)
+  tab.press(each(changes.map(it => it.keys.replace("mod", "ctrl")).filter(it => not it.is_empty())))
+  expect cuts_made(tab) != before and age_shown(tab) == first_night
+}
+
+test "so does every button and slider, and the days stop playing" {
+  set_time_limit(120s)
+  tab = open_tab("/")
+  tab.set_frame_rate(1)
+  first_night = age_shown(tab)
+  give_every_tool_work(tab)
+  tab.click("Play the ten days")
+  wait(2s)
+  expect age_shown(tab).1 != first_night.1
+  before = marks_shown(tab)
+  buttons = changes.map(it => it.label).filter(label => tab.is_visible(label))
+  expect buttons.size == 9
+  control = each(buttons + ["Make cut 4", "Turn", "Size"])
+  if control is "Turn" | "Size" {
+    // The slider is pressed near its left end, and isn't let go.
+    tab.point_at(control, 10.0, tab.bounding_box(control).height / 2.0)
+    tab.pointer_down()
+  } else {
+    tab.click(control)
+  }
+
+  expect marks_shown(tab) != before and age_shown(tab) == first_night
+  wait(1s)
+  expect age_shown(tab) == first_night and tab.is_visible("Play the ten days")
+}
+
+test "so does the pointer, if the day is changed under it" {
+  tab = open_tab("/")
+  tab.set_frame_rate(1)
+  first_night = age_shown(tab)
+
+  // The picture is still gliding back to the first night when the smile is stamped.
+  let_it_sag(tab)
+  tab.click("Smile")
+  point_to(tab, 0, 30)
+  tab.pointer_down()
+  expect tab.is_visible("Cuts: 3 of 4") and age_shown(tab) == first_night
+
+  // A second finger can move the slider during a drag.
+  for is_taken_back in [false, true] {
+    tab.type("Day", "10")
+    wait(2s)
+    expect age_shown(tab).1 != first_night.1
+    if is_taken_back { tab.press("escape") } else { point_to(tab, 0, 16) }
+    expect marks_shown(tab) == [if is_taken_back { "19% alike" } else { "100% alike" }]
+    expect age_shown(tab) == first_night
+  }
+}
+
+test "whatever changes no cut leaves the day alone" {
+  tab = open_tab("/")
+  tab.set_frame_rate(1)
+
+  // This cut can go no lower, grow no larger, and is its own mirror image.
+  tab.type("Size", "9")
+  click_at(tab, 0, 45)
+  let_it_sag(tab)
+  before = (cuts_made(tab), age_shown(tab))
+  for key in ["down", "w", "m", "ctrl+shift+z", "escape", "q", "s", "up", "delete"] {
+    tab.press(key)
+    expect (cuts_made(tab), age_shown(tab)) == before
+  }
+
+  for slider in ["Turn", "Size"] { tab.type(slider, "3") }
+  expect (cuts_made(tab), age_shown(tab)) == before
 }

@@ -111,15 +111,19 @@ test "whatever a tab that missed a save does next, it takes up the newer carving
   expect marks_shown(tab) == ["68% alike", "59% alike"]
 }
 
-test "a verdict is all about one carving, even if a save was missed while the judge waited" {
+test "a save that was missed while the judge waited withdraws the pumpkin" {
   tab = open_tab("/?dare=02041d1e2b08083b412205")
   tab.set_frame_rate(2)
   tab.click("Make cut 1")
   tab.click("Call the judge")
   tab.store(:local, "progress", earlier_visit, is_heard: false)
   wait(4s)
+  expect tab.count(css(".verdict")) == 0
+  expect tab.value("Day") == "0" and marks_shown(tab) == ["75% alike"]
+
+  // The next call's verdict is all about the newer carving.
+  expect call_the_judge(tab) == "Red ribbon"
   expect tab.texts(css(".verdict li")) == ["Day 10: 75%"]
-  expect tab.texts(css(".verdict h2")) == ["Red ribbon"]
 }
 
 test "two tabs that wait for the judge at the same time both keep their ribbons" {

@@ -77,6 +77,48 @@ test "an Undo after calling the judge withdraws the pumpkin" {
   expect call_the_judge(tab) == "Blue ribbon" and tab.texts(css(".verdict li")) == ["Day 10: 100%"]
 }
 
+test "no change after the call is judged, even if it's undone and day 10 is showing again" {
+  set_time_limit(120s)
+  tab = open_tab("/")
+  tab.set_frame_rate(1)
+  click_at(tab, 0, 16)
+  for key in ["down", "ctrl+z"] { tab.press(key) }
+  tab.click("Call the judge")
+  wait(each(100ms, 3s))
+
+  // The call lets go of the cut, so these are the only changes that can follow it directly.
+  match each("Undo", "Redo", "Start over", "Make cut 4", "another tab") {
+    "another tab" => {
+      other = open_tab("/")
+      for button in ["Make cut 4", "Undo"] { other.click(button) }
+    }
+    button => {
+      tab.click(button)
+      tab.click(if button == "Undo" { "Redo" } else { "Undo" })
+    }
+  }
+
+  expect tab.value("Day") == "0" and marks_shown(tab) == ["100% alike"]
+  tab.type("Day", "10")
+  wait(4s)
+  expect tab.count(css(".verdict")) == 0 and saved_progress(tab).best_in("old-faithful") == 0
+}
+
+test "turning and sizing the next cut doesn't withdraw the pumpkin" {
+  tab = open_tab("/")
+  tab.set_frame_rate(1)
+  click_at(tab, 0, 16)
+  tab.click("Call the judge")
+  for (time, key) in [(1s, "e"), (2s, "w")] {
+    wait(time)
+    tab.press(key)
+  }
+
+  wait(1s)
+  expect tab.texts(css(".reading")) == ["5°", "6"]
+  expect tab.texts(css(".verdict li")) == ["Day 10: 100%"]
+}
+
 test "a judge who was called to one round doesn't judge another" {
   tab = open_tab("/")
   tab.set_frame_rate(2)
