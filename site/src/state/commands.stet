@@ -72,9 +72,6 @@ pub fn run(command: Command) {
     :day_after => calendar.go_to(min(calendar.day + 1, last_day))
     :undo => workshop.undo()
     :redo => workshop.redo()
-    :start_over => {
-      workshop.start_over()
-      calendar.go_to(0)
-    }
+    :start_over => workshop.start_over()
   }
 }

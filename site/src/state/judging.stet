@@ -20,14 +20,17 @@ pub action call_the_judge() {
   calendar.play()
   await until not calendar.play.running
   await race(() => await sleep(700ms), () => { await until is_withdrawn(entered) })
+
+  // Another tab may have changed the cuts since the call, without this one hearing of it.
+  saved.read_again()
   if not is_withdrawn(entered) { give_verdict() }
 }
 
-// Going back to an earlier day, or to another round, withdraws the pumpkin.
+// Going to another round withdraws the pumpkin. So does going back to an earlier day, which any
+// change to the cuts does.
 fn is_withdrawn(entered: Str) -> Bool { calendar.day != last_day or workshop.round.id != entered }
 
 fn give_verdict() {
-  saved.read_again()
   points = score(workshop.marks)
   saved.keep_score(workshop.round.id, points)
   marks =

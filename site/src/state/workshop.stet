@@ -8,6 +8,7 @@ import ../rules/judge
 import ../rules/pumpkin { Pumpkin }
 import ../rules/round { Round }
 import ./address
+import ./calendar
 import ./saved
 
 pub var round = address.requested_round()
@@ -31,9 +32,22 @@ pub live marks = judge.marks(@carved, @portraits)
 
 fn saved_bench(which: Round) -> Bench { which.bench_with(saved.so_far.cuts_for(which)) }
 
+// Only a fresh pumpkin can be cut, so whatever may change the cuts goes through here. Going back to
+// the first night also stops the days, and withdraws the pumpkin from the judge.
+fn set_bench(take changed: Bench) {
+  if changed.cuts != @bench.cuts { calendar.jump_to(0) }
+  @bench = changed
+}
+
+fn carve(work: fn(edit Bench)) {
+  var changed = @bench
+  work(edit changed)
+  set_bench(changed)
+}
+
 pub fn open(chosen: Round) {
   @round = chosen
-  @bench = saved_bench(chosen)
+  set_bench(saved_bench(chosen))
   @settled = @bench
   @held_by = none
   @history.clear()
@@ -60,7 +74,7 @@ fn save() {
 // Takes back a drag that was interrupted.
 pub fn cancel() {
   @held_by = none
-  @bench = @settled
+  set_bench(@settled)
 }
 
 pub fn pick_up(cutter: Cutter) {
@@ -79,12 +93,12 @@ pub fn select(index: Int) {
 }
 
 pub fn stamp_in_middle() {
-  @bench.stamp(Point { x: 0.0, y: 0.0 })
+  carve(it => it.stamp(Point { x: 0.0, y: 0.0 }))
   settle()
 }
 
 // Moves, turns or sizes the cutter as part of a change that isn't over yet.
-pub fn try_pose(pose: Cut) { @bench.adjust(pose) }
+pub fn try_pose(pose: Cut) { carve(it => it.adjust(pose)) }
 
 pub fn adjust(pose: Cut) {
   try_pose(pose)
@@ -92,35 +106,35 @@ pub fn adjust(pose: Cut) {
 }
 
 pub fn mirror() {
-  @bench.mirror()
+  carve(it => it.mirror())
   settle()
 }
 
 pub fn remove() {
-  @bench.remove()
+  carve(it => it.remove())
   settle()
 }
 
 pub fn start_over() {
-  @bench = @round.bench_with(@round.first_cuts())
+  set_bench(@round.bench_with(@round.first_cuts()))
   settle()
 }
 
 pub fn undo() {
   settle()
-  @history.undo(edit @bench)
+  carve(it => @history.undo(edit it))
   save()
 }
 
 pub fn redo() {
   settle()
-  @history.redo(edit @bench)
+  carve(it => @history.redo(edit it))
   save()
 }
 
 pub fn start_stamping(pointer: Point) {
   if @bench.is_full() { return let_go() }
-  @bench.stamp(pointer)
+  carve(it => it.stamp(pointer))
   @held_by = :carrying(Point { x: 0.0, y: 0.0 })
 }
 
