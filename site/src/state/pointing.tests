@@ -1,8 +1,10 @@
 // What the keys do to a drag.
+import random
 import test_tabs { BrowserTab, open_tab }
 import ../helpers { click_at, marks_shown, point_to, saved_progress }
-import ../rules/contest { rounds }
+import ../rules/contest { own_patch, rounds }
 import ../rules/cutters { Cut }
+import ./workshop { expect_cuts }
 
 with test_tabs
 
@@ -35,4 +37,75 @@ test "Escape takes back a drag along with its turn" {
   tab.pointer_up()
   expect saved_progress(tab).cuts_for(rounds[0]).last() == Cut { cutter: :smile, y: 16 }
   expect marks_shown(tab) == ["100% alike"]
+}
+
+type Hold = stamping | carrying | turning
+type Step = move | turn_left | turn_right | grow | shrink
+
+// Takes a step of a drag on the page, and returns what the cut should then be.
+fn take_step(tab: BrowserTab, cut: Cut, hold: Hold, step: Step, choice: Int) -> Cut {
+  if step == :move and hold == :turning {
+    (x, y, turn) = [(0, -30, 0), (30, -30, 9), (30, 0, 18), (-30, 30, -27)][choice % 4]
+    point_to(tab, x, y)
+    return Cut { ..cut, turn }
+  }
+
+  if step == :move {
+    (x, y) = (choice % 41 - 20, choice / 41 % 41 - 20)
+    point_to(tab, x, y)
+    return Cut { ..cut, x, y }
+  }
+
+  (key, changed) = match step {
+    :turn_left => ("q", Cut { ..cut, turn: cut.turn - 1 })
+    :turn_right => ("e", Cut { ..cut, turn: cut.turn + 1 })
+    :grow => ("w", Cut { ..cut, size: cut.size + 1 })
+    else => ("s", Cut { ..cut, size: cut.size - 1 })
+  }
+
+  tab.press(key)
+  changed
+}
+
+test "any drag goes on through turns and sizes, and is kept or taken back as a whole" {
+  set_time_limit(120s)
+  (hold, is_kept) = (each(Hold.all), each(true, false))
+  tab = open_tab("/?round=own-patch")
+  var cut = Cut { cutter: :triangle }
+  before: List<Cut> = if hold == :stamping { [] } else { [cut] }
+  if hold != :stamping { click_at(tab, 0, 0) }
+  press_at(tab, 0, if hold == :turning { -25 } else { 0 })
+
+  var steps: List<Step> = Step.all + [:move, :turn_right, :grow]
+  var dice = random.new(2 * Int(hold) + if is_kept { 1 } else { 0 })
+  dice.shuffle(edit steps)
+  for step in steps + [:move] {
+    cut = take_step(tab, cut, hold, step, dice.below(10000))
+    expect_cuts(tab, [cut])
+    expect saved_progress(tab).cuts_for(own_patch) == before
+  }
+
+  if not is_kept { tab.press("escape") }
+  tab.pointer_up()
+  expect saved_progress(tab).cuts_for(own_patch) == if is_kept { [cut] } else { before }
+  if is_kept { tab.click("Undo") }
+  expect_cuts(tab, before)
+  expect tab.is_enabled("Undo") == (hold != :stamping) and tab.is_enabled("Redo") == is_kept
+}
+
+test "the other keys that change a cut put it down" {
+  cut = Cut { cutter: :triangle, x: 20, y: 10 }
+  (key, cuts): (Str, List<Cut>) = each(
+    ("left", [Cut { ..cut, x: 19 }]),
+    ("right", [Cut { ..cut, x: 21 }]),
+    ("up", [Cut { ..cut, y: 9 }]),
+    ("down", [Cut { ..cut, y: 11 }]),
+    ("m", [cut, Cut { ..cut, x: -20 }]),
+  )
+  tab = open_tab("/?round=own-patch")
+  press_at(tab, 20, 10)
+  tab.press(key)
+  point_to(tab, 0, -20)
+  expect_cuts(tab, cuts)
+  expect saved_progress(tab).cuts_for(own_patch) == cuts
 }

@@ -87,7 +87,7 @@ fn change_cut(tab: BrowserTab, edit model: Model, step: Step, index: Int) {
 }
 
 // A dare's link gives the cuts exactly.
-fn expect_cuts(tab: BrowserTab, cuts: [Cut]) {
+pub fn expect_cuts(tab: BrowserTab, cuts: [Cut]) {
   expect tab.is_visible("Cuts: {cuts.size} of 12")
   if not cuts.is_empty() {
     expect tab.value("The dare's link").ends_with("={code_for(cuts)}")
