@@ -61,10 +61,10 @@ pub fn run(command: Command) {
     :right => workshop.adjust(hand.moved_to(hand.x + 1, hand.y))
     :up => workshop.adjust(hand.moved_to(hand.x, hand.y - 1))
     :down => workshop.adjust(hand.moved_to(hand.x, hand.y + 1))
-    :turn_left => workshop.adjust(hand.turned_to(hand.turn - 1))
-    :turn_right => workshop.adjust(hand.turned_to(hand.turn + 1))
-    :grow => workshop.adjust(hand.sized(hand.size + 1))
-    :shrink => workshop.adjust(hand.sized(hand.size - 1))
+    :turn_left => workshop.reshape(hand.turned_to(hand.turn - 1))
+    :turn_right => workshop.reshape(hand.turned_to(hand.turn + 1))
+    :grow => workshop.reshape(hand.sized(hand.size + 1))
+    :shrink => workshop.reshape(hand.sized(hand.size - 1))
     :mirror => workshop.mirror()
     :remove => workshop.remove()
     :let_go => if workshop.held_by is none { workshop.let_go() } else { workshop.cancel() }

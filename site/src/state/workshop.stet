@@ -105,6 +105,12 @@ pub fn adjust(pose: Cut) {
   settle()
 }
 
+// Turns or sizes the cutter. In a drag, that's part of the drag, which goes on.
+pub fn reshape(pose: Cut) {
+  try_pose(pose)
+  if @held_by is none { settle() }
+}
+
 pub fn mirror() {
   carve(it => it.mirror())
   settle()
