@@ -30,6 +30,21 @@ test "a nudge or an Undo goes back to the first night, and turning the next cut 
   expect age_shown(tab) == last_night and tab.value("Day") == "10"
 }
 
+test "the list of cuts goes back to the first night, to make a cut or to select one" {
+  tab = open_tab("/")
+  tab.set_frame_rate(2)
+  first_night = age_shown(tab)
+  let_it_sag(tab)
+  tab.click("Make cut 3")
+  expect age_shown(tab) == first_night and marks_shown(tab) == ["34% alike"]
+  expect saved_progress(tab).cuts_for(rounds[0]).last() == Cut { cutter: :smile, x: 0, y: 0 }
+
+  let_it_sag(tab)
+  tab.click("Cut 1: triangle")
+  wait(2s)
+  expect age_shown(tab) == first_night
+}
+
 // Leaves a cut selected, with one to spare, a step to undo and one to redo.
 fn give_every_tool_work(tab: BrowserTab) {
   click_at(tab, 10, 20)

@@ -1,7 +1,7 @@
 // What the keys do to a drag.
 import random
-import test_tabs { BrowserTab, open_tab }
-import ../helpers { click_at, marks_shown, point_to, saved_progress }
+import test_tabs { BrowserTab, open_tab, wait }
+import ../helpers { age_shown, click_at, marks_shown, point_to, saved_progress }
 import ../rules/contest { own_patch, rounds }
 import ../rules/cutters { Cut }
 import ./workshop { expect_cuts }
@@ -37,6 +37,22 @@ test "Escape takes back a drag along with its turn" {
   tab.pointer_up()
   expect saved_progress(tab).cuts_for(rounds[0]).last() == Cut { cutter: :smile, y: 16 }
   expect marks_shown(tab) == ["100% alike"]
+}
+
+test "the days' keys do nothing during a drag" {
+  tab = open_tab("/")
+  tab.set_frame_rate(2)
+  first_night = age_shown(tab)
+  press_at(tab, 0, 30)
+  tab.press("d")
+
+  // The next move would go back to the first night anyway, so this has to look before it.
+  wait(1s)
+  expect age_shown(tab) == first_night
+  point_to(tab, 0, 16)
+  expect age_shown(tab) == first_night
+  tab.pointer_up()
+  expect age_shown(tab) == first_night and marks_shown(tab) == ["100% alike"]
 }
 
 type Hold = stamping | carrying | turning

@@ -2,6 +2,8 @@ import test_tabs { BrowserTab, css, open_blank_tab, open_tab, wait }
 import ../helpers {
   carve, click_at, color_at, drag, expect_openings, is_lit, is_orange, point_to, slide_to, touch_at,
 }
+import ../rules/contest { rounds }
+import ../rules/geometry { Point }
 import ../rules/shell { ring }
 
 with test_tabs
@@ -139,6 +141,36 @@ test "the portrait is chalked on the pumpkin on its own day alone" {
   tab.press("d")
   wait(500ms)
   expect color_at(tab, 0, 28).b < 25
+}
+
+// The whole-numbered places that lie on an outline, to within the chalk's width.
+fn places_on(outline: [Point]) -> List<(Int, Int)> {
+  outline
+    .filter(point => point.minus(Point { x: point.x.round(), y: point.y.round() }).length() < 0.2)
+    .map(point => (point.x.round().to_int_clamped(), point.y.round().to_int_clamped()))
+}
+
+test "nor is it chalked before its day, to be traced" {
+  set_time_limit(120s)
+
+  // The player's own patch has no portrait, so its pumpkin never has chalk on it.
+  (tab, bare) = (open_tab("/?round=forty-winks"), open_tab("/?round=own-patch"))
+  eyes_and_mouth = rounds[1].portraits()[0].face
+  expect eyes_and_mouth.size == 3
+  for day in [0, 9, 10] {
+    for either in [tab, bare] {
+      either.set_frame_rate(2)
+      either.type("Day", "{day}")
+    }
+
+    wait(2s)
+    for outline in eyes_and_mouth {
+      for (x, y) in places_on(outline)[..3] {
+        (shown, skin) = (color_at(tab, x, y), color_at(bare, x, y))
+        expect if day == 10 { shown.b > skin.b + 20 } else { shown == skin }
+      }
+    }
+  }
 }
 
 test "the cutter follows the pointer without cutting, and the right button doesn't cut either" {
