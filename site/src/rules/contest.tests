@@ -1,7 +1,7 @@
 import ./geometry { Outline }
 import ./judge { Portrait, marks, score }
 import ./pumpkin { Pumpkin }
-import ./sheet { expect_recorded, summary_of }
+import ./sheet { Sheet, expect_recorded, summary_of }
 
 fn score_of(round: Round, cuts: [Cut]) -> Int { score(marks(Pumpkin(cuts), round.portraits())) }
 
@@ -81,6 +81,16 @@ test "tracing the last portrait onto a fresh pumpkin wins nothing" {
 test "a hand that slips by a grain still wins a ribbon" {
   for round in rounds {
     expect score_of(round, round.champion.map(cut => cut.moved_to(cut.x + 1, cut.y + 1))) >= 60
+  }
+}
+
+test "a circle in the hole of round 5's mouth costs nothing, and moves no square on any day" {
+  howl = rounds[4]
+  recut = howl.champion + [Cut { cutter: :circle, y: 16, size: 7 }]
+  expect score_of(howl, howl.champion) == 100 and score_of(howl, recut) == 100
+  (before, after) = (Pumpkin(howl.champion), Pumpkin(recut))
+  for day in 0..=10 {
+    expect Sheet(after.face_on(day)) == Sheet(before.face_on(day))
   }
 }
 
