@@ -1,6 +1,5 @@
 import ./cutters { Cut, CutSize, Cutter, Down }
 import ./geometry { depth_inside }
-import ./grid { grain_count, place_of }
 import ./shell { ring }
 
 fn drop_at(sag: Sag, x: F64, y: F64) -> F64 { sag.moved(Point { x, y }).y - y }
@@ -93,7 +92,7 @@ test "whatever is carved, no part of the face rises overnight" (all: [Cut; 12], 
 
 test "another cut never stiffens a spring or adds weight" (cuts: [Cut; 4]) { expect_weakened(cuts) }
 
-test "nor does one that crosses a fallen piece, except just where it crosses" {
+test "nor does one that crosses a fallen piece" {
   expect_weakened([
     Cut { cutter: :slot, size: 1 },
     Cut { cutter: :slot, y: 6, turn: 6, size: 6 },
@@ -102,28 +101,17 @@ test "nor does one that crosses a fallen piece, except just where it crosses" {
   ])
 }
 
-// A grain just inside a cut's edge counts as partly solid, even where the shell had already fallen
-// out. So this passes over the knots that have such a grain, and the next test measures their
-// effect.
 fn expect_weakened(cuts: [Cut]) {
-  (was, now) = (Shell(cuts[..cuts.size - 1]), Shell(cuts))
-  recut = List
-    .filled_by(grain_count, grain => grain)
-    .filter(grain => was.has_dropped(grain) and 0 < now.depths[grain] < 64)
-    .map(grain => place_of(grain))
-  (before, after) = (Mesh(was), Mesh(now))
+  (before, after) = (Mesh(Shell(cuts[..cuts.size - 1])), Mesh(Shell(cuts)))
   for knot in 0..knot_count {
-    (x, y) = (F64(x_of(knot)), F64(y_of(knot)))
-    if recut.any(it => -2.0 <= it.x - x <= 5.0 and -2.0 <= it.y - y <= 5.0) { continue }
     expect after.upright_springs[knot] <= before.upright_springs[knot]
     expect after.level_springs[knot] <= before.level_springs[knot]
     expect after.masses[knot] <= before.masses[knot]
   }
 }
 
-test "a cut in the hole that a piece has left moves the shell by under a twentieth of a grain" {
-  (before, after) = (last_sag(ring), last_sag(ring + [Cut { cutter: :circle, size: 4 }]))
-  for knot, drop in before.drops { expect after.drops[knot].is_near(drop, 0.05) }
+test "a cut in the hole that a piece has left doesn't move the shell" {
+  expect last_sag(ring + [Cut { cutter: :circle, size: 4 }]) == last_sag(ring)
 }
 
 test "the middle of a fallen piece neither weighs on the mesh nor props it" {

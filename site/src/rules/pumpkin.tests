@@ -1,5 +1,6 @@
-import ./cutters { Cutter }
-import ./geometry { bounds }
+import ./cutters { CutSize, Cutter, Turn }
+import ./geometry { Point, bounds, depth_inside }
+import ./grid { columns, grain_count, place_of }
 import ./sheet { expect_recorded, summary_of }
 import ./shell { ring }
 
@@ -26,6 +27,60 @@ test "a piece is newly dropped when it's cut free, and not when its hole is chan
   expect free.pieces_dropped_since(hanging) == free.dropped_pieces
   expect free.dropped_pieces.size == 1 and widened.dropped_pieces.size == 1
   expect widened.pieces_dropped_since(free).is_empty()
+}
+
+// How far a slot is from the middle of the piece that it cuts round. The furthest barely overlap.
+type Radius = Int where 26 <= it <= 34
+
+// Four long slots round a piece of shell, at any angle.
+fn frame_of(turn: Turn, radii: [Radius]) -> List<Cut> {
+  List.filled_by(4, side => {
+    slot = Cut { cutter: :slot, size: 9 }.turned_to(turn + 18 * side)
+    slot.moved_near(Point { x: 0.0, y: F64(radii[side]) }.turned(slot.degrees()))
+  })
+}
+
+// The grains of shell that stay, and have an opening beside them.
+fn shore_of(shell: Shell) -> List<Point> {
+  List
+    .filled_by(grain_count - 2 * columns, index => index + columns)
+    .filter(grain => shell.is_held[grain])
+    .filter(grain => [-1, 1, -columns, columns].any(step => not shell.is_held[grain + step]))
+    .map(grain => place_of(grain))
+}
+
+test "a cut in a fallen piece's hole, three grains clear of the shell, changes no opening" (
+  frame_turn: Turn,
+  radii: [Radius; 4],
+  cutter: Cutter,
+  turn: Turn,
+  size: CutSize,
+  heading: Turn,
+) {
+  frame = frame_of(frame_turn, radii)
+  (before, shore) = (Pumpkin(frame), shore_of(Shell(frame)))
+  expect not before.dropped_pieces.is_empty()
+
+  // The cut is made smaller until it fits, and is then tried as far out as it can go.
+  var cut = Cut { cutter, turn, size }
+  while not is_clear_of(cut, shore) and cut.size > 1 { cut = cut.sized(cut.size - 1) }
+  if not is_clear_of(cut, shore) { return }
+  var furthest = cut
+  for distance in 1..40 {
+    moved = cut.moved_near(Point { x: F64(distance), y: 0.0 }.turned(5 * heading))
+    if not is_clear_of(moved, shore) { break }
+    furthest = moved
+  }
+
+  for extra in [cut, furthest] {
+    after = Pumpkin(frame + [extra])
+    for day in 0..=last_day { expect after.face_on(day) == before.face_on(day) }
+  }
+}
+
+fn is_clear_of(cut: Cut, shore: [Point]) -> Bool {
+  outline = cut.outline()
+  shore.all(place => depth_inside(outline, place) <= -3.0)
 }
 
 // A portrait is made by the same code as the player's face, so no comparison of the two would

@@ -88,6 +88,17 @@ pub proof fn more_cuts_less_shell(cuts: [Cut], more: [Cut]) {
   }
 }
 
+// Nor does it add weight or strength anywhere. Shell that has fallen out has neither, even if it's
+// then cut through.
+pub proof fn more_cuts_less_solid(cuts: [Cut], more: [Cut], grain: Int) {
+  require every cut in cuts { more.has(cut) }
+  require 0 <= grain < grain_count
+  claim if Shell(cuts) returns before and Shell(more) returns after {
+    after.solidity(grain) <= before.solidity(grain)
+      and (not before.has_dropped(grain) or after.solidity(grain) == 0.0)
+  }
+}
+
 fn depths_of(cut: Cut) -> List<Int> {
   claim result.size == grain_count
   claim spares_rim(result)
