@@ -100,7 +100,7 @@ proof fn walk_joins(is_cut: [Bool], grain: Int, walk: Walk) {
 }
 
 // Shell that touches joined shell is joined too, by a walk that's one step longer.
-proof fn neighbor_joins(is_cut: [Bool], grain: Int, next: Int) {
+pub proof fn neighbor_joins(is_cut: [Bool], grain: Int, next: Int) {
   require is_joined(is_cut, grain)
   require (next - grain).abs() == 1 or (next - grain).abs() == columns
   claim if is_shell(is_cut, next) { is_joined(is_cut, next) }

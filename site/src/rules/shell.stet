@@ -3,6 +3,7 @@ import ./cutters { Cut }
 import ./falling { held_grains, is_in_rim, is_joined }
 import ./geometry { Outline, Point, bounds, depth_inside, oval }
 import ./grid { grain_at, grain_count, half_height, half_width }
+import ./slivers { Bite, clings }
 
 // A cutter only bites inside this line, beyond which the shell curves away from it.
 const face_half_width = 68.0
@@ -14,8 +15,13 @@ pub const face_edge: Outline = oval(face_half_width, face_half_height, 3.0, 64)
 pub const parts_a_grain = 64
 pub const uncut = -2 * parts_a_grain
 
-pub type Shell { pub readonly depths: List<Int>, pub readonly is_held: List<Bool> }
+pub type Shell {
+  pub readonly depths: List<Int>,
+  pub readonly is_held: List<Bool>,
+  has_sliver: List<Bool>,
+}
   claim @depths.size == grain_count and @is_held.size == grain_count
+  claim @has_sliver.size == grain_count
   // The shell that's left is exactly the shell that's still joined to the back of the pumpkin.
   claim every grain in 0..grain_count { @is_held[grain] == is_joined(cut_grains(@depths), grain) }
   // However it's carved, the shell round the face stays.
@@ -27,14 +33,27 @@ pub fn Shell.new(cuts: [Cut]) -> Shell {
     (result.depths[grain] > 0) == any cut in cuts { depths_of(cut)[grain] > 0 }
   }
 
-  depths = deepest(cuts)
+  // A sliver is kept just if it clings to the shell that stays.
+  claim every grain in 0..grain_count {
+    result.has_sliver[grain]
+      == (0 < result.depths[grain] < parts_a_grain
+        and clings(bites_of(cuts), result.is_held, grain))
+  }
+
+  bites = bites_of(cuts)
+  depths = deepest(bites)
   prove every grain in 0..grain_count {
     if is_in_rim(grain) { is_joined(cut_grains(depths), grain) }
   } by {
     falling.rim_is_joined(cut_grains(depths), grain)
   }
 
-  Shell { is_held: held_grains(cut_grains(depths)), depths }
+  is_held = held_grains(cut_grains(depths))
+  has_sliver = List.filled_by(
+    grain_count,
+    grain => 0 < depths[grain] < parts_a_grain and clings(bites, is_held, grain),
+  )
+  Shell { depths, is_held, has_sliver }
 }
 
 fn cut_grains(depths: [Int]) -> List<Bool> { depths.map(depth => depth > 0) }
@@ -44,34 +63,62 @@ pub fn Shell.has_dropped(self, grain: Int) -> Bool { @depths[grain] <= 0 and not
 
 // How much shell is left at a grain, from 0 to 1.
 pub fn Shell.solidity(self, grain: Int) -> F64 {
-  if @has_dropped(grain) { return 0.0 }
-  (0.5 - F64(@depths[grain]) / F64(2 * parts_a_grain)).clamp(0.0, 1.0)
+  if @is_held[grain] or @has_sliver[grain] { solidity_at(@depths[grain]) } else { 0.0 }
+}
+
+fn solidity_at(depth: Int) -> F64 { (0.5 - F64(depth) / F64(2 * parts_a_grain)).clamp(0.0, 1.0) }
+
+proof fn deeper_is_less_solid(depth: Int, deeper: Int) {
+  require uncut <= depth <= deeper <= parts_a_grain
+  claim 0.0 <= solidity_at(deeper) <= solidity_at(depth)
 }
 
 // Where cuts overlap, the deepest counts.
-fn deepest(cuts: [Cut]) -> List<Int> {
+fn deepest(bites: [Bite]) -> List<Int> {
+  require every bite in bites { bite.size == grain_count }
   claim result.size == grain_count
-  claim every grain in 0..grain_count { is_deepest(result[grain], cuts, grain) }
+  claim every grain in 0..grain_count { is_deepest(result[grain], bites, grain) }
 
   var depths = List.filled(grain_count, uncut)
-  for cut in cuts {
-    bite = depths_of(cut)
+  for bite in bites {
     depths = List.filled_by(grain_count, grain => max(depths[grain], bite[grain]))
   }
 
   depths
 }
 
-spec fn is_deepest(depth: Int, cuts: [Cut], grain: Int) -> Bool {
+spec fn is_deepest(depth: Int, bites: [Bite], grain: Int) -> Bool {
   depth >= uncut
-    and (every cut in cuts { depth >= depths_of(cut)[grain] })
-    and (depth == uncut or any cut in cuts { depth == depths_of(cut)[grain] })
+    and (every bite in bites { depth >= bite[grain] })
+    and (depth == uncut or any bite in bites { depth == bite[grain] })
 }
 
 pub proof fn same_cuts_same_shell(cuts: [Cut], others: [Cut]) {
   require every cut in cuts { others.has(cut) }
   require every cut in others { cuts.has(cut) }
   claim identical(Shell(cuts), Shell(others))
+
+  if Shell(cuts) returns one and Shell(others) returns other {
+    prove one.depths == other.depths and one.is_held == other.is_held
+    prove every grain in 0..grain_count { one.has_sliver[grain] == other.has_sliver[grain] } by {
+      if one.depths[grain] > 0 {
+        slivers.cutting_never_clings(
+          bites_of(cuts),
+          one.is_held,
+          bites_of(others),
+          other.is_held,
+          grain,
+        )
+        slivers.cutting_never_clings(
+          bites_of(others),
+          other.is_held,
+          bites_of(cuts),
+          one.is_held,
+          grain,
+        )
+      }
+    }
+  }
 }
 
 // Another cut never puts back shell that was cut out or had fallen.
@@ -97,9 +144,44 @@ pub proof fn more_cuts_less_solid(cuts: [Cut], more: [Cut], grain: Int) {
     after.solidity(grain) <= before.solidity(grain)
       and (not before.has_dropped(grain) or after.solidity(grain) == 0.0)
   }
+
+  if Shell(cuts) returns before and Shell(more) returns after {
+    more_cuts_less_shell(cuts, more)
+    prove before.depths[grain] <= after.depths[grain]
+    if before.depths[grain] <= parts_a_grain {
+      deeper_is_less_solid(before.depths[grain], min(after.depths[grain], parts_a_grain))
+    }
+
+    if after.has_sliver[grain] {
+      slivers.cutting_never_clings(
+        bites_of(cuts),
+        before.is_held,
+        bites_of(more),
+        after.is_held,
+        grain,
+      )
+      slivers.uncut_clings_only_if_held(
+        bites_of(cuts),
+        cut_grains(before.depths),
+        before.is_held,
+        grain,
+      )
+      prove before.is_held[grain] or before.has_sliver[grain]
+    }
+  }
 }
 
-fn depths_of(cut: Cut) -> List<Int> {
+// There's no weight or strength in thin air, more than two grains from the shell that stays.
+pub proof fn air_is_not_solid(cuts: [Cut], grain: Int) {
+  require 0 <= grain < grain_count
+  claim if Shell(cuts) returns shell and shell.solidity(grain) != 0.0 {
+    slivers.is_near_shell(shell.is_held, grain)
+  }
+}
+
+fn bites_of(cuts: [Cut]) -> List<Bite> { cuts.map(cut => depths_of(cut)) }
+
+fn depths_of(cut: Cut) -> Bite {
   claim result.size == grain_count
   claim spares_rim(result)
 

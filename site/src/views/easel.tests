@@ -1,6 +1,7 @@
 import test_tabs { css, open_tab, wait }
 import ../helpers { blue, carve, click_at, color_on_card, drag, gold, marks_shown, red }
 import ../rules/contest { rounds }
+import ../rules/cutters { Cut }
 import ../rules/pumpkin { Pumpkin }
 
 with test_tabs
@@ -24,6 +25,16 @@ test "the mark is for the portrait's day, wherever the slider is" {
   tab.type("Day", "4")
   wait(1s)
   expect marks_shown(tab) == before
+}
+
+test "a cut through thin air doesn't change the mark" {
+  set_time_limit(120s)
+  tab = open_tab("/?round=the-howl")
+  tab.set_frame_rate(2)
+  carve(tab, rounds[4].champion)
+  expect marks_shown(tab) == ["100% alike"]
+  carve(tab, [Cut { cutter: :circle, y: 16, size: 7 }])
+  expect tab.is_visible("Cuts: 6 of 6") and marks_shown(tab) == ["100% alike"]
 }
 
 test "a click on a portrait goes to its day" {

@@ -10,7 +10,7 @@ fair-weather-friend: 0 of 4 cuts made, with grin, wedge
 fair-weather-friend on day 0: 3 open, 7553 squares, checksum a14a4786
 fair-weather-friend on day 10: 3 open, 4750 squares, checksum 99dba945
 the-howl: 0 of 6 cuts made, with circle, slot
-the-howl on day 10: 3 open, 5122 squares, checksum 3d22dc5c
+the-howl on day 10: 3 open, 5126 squares, checksum a56b42ef
 sweet-tooth: 0 of 5 cuts made, with fangs, leaf, triangle
 sweet-tooth on day 4: 4 open, 8522 squares, checksum 3ce8921c
 sweet-tooth on day 10: 4 open, 5984 squares, checksum 05b7a837
