@@ -166,7 +166,6 @@ pub proof fn more_cuts_less_solid(cuts: [Cut], more: [Cut], grain: Int) {
         before.is_held,
         grain,
       )
-      prove before.is_held[grain] or before.has_sliver[grain]
     }
   }
 }

@@ -93,6 +93,7 @@ pub proof fn uncut_clings_only_if_held(bites: [Bite], is_cut: [Bool], is_held: [
   prove every route in routes {
     if not is_cut[grain] and meets_shell(bites, is_held, grain, route.0, route.1) { is_held[grain] }
   } by {
+    // The way has a first leg, and then a second from either corner.
     (first, second) = route
     joins_back(is_cut, grain, first)
     joins_back(is_cut, grain + first, second)
@@ -108,6 +109,7 @@ proof fn joins_back(is_cut: [Bool], from: Int, step: Int) {
     is_joined(is_cut, from + step)
   }
 
+  // Each grain joins the one before it, from the far end back.
   if is_joined(is_cut, from + 2 * step) {
     falling.neighbor_joins(is_cut, from + 2 * step, from + step)
   }
