@@ -15,7 +15,7 @@ input { flex: 1; min-width: 0; margin: 0; }
 .buttons button { flex: auto; padding-inline: 0.5rem; font-size: 0.85rem; }
 
 .cuts { display: grid; grid-template-columns: repeat(auto-fill, minmax(2.8rem, 1fr)); gap: 0.4rem; }
-.cuts button { height: 2.4rem; padding: 0.3rem; }
+.cuts button { height: 2.4rem; padding: 0.1rem; }
 .cuts button:not(.free) :global(svg) { width: 100%; height: 100%; }
 
 .cuts button[aria-pressed="true"] {

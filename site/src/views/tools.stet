@@ -4,7 +4,7 @@ import ../rules/cutters { Cut, half_turn, largest_size }
 import ../state/calendar
 import ../state/commands { Command, is_available, run }
 import ../state/workshop
-import ./tray { CutterIcon }
+import ./sketch { Sketch }
 
 pub view Adjustments() {
   hand = workshop.bench.hand
@@ -73,12 +73,13 @@ pub view CutList() {
               "Make cut {index + 1}"
             }
           }
+          title={cut.map(made => place_of(made))}
           aria-pressed={bench.selected == index}
           disabled={index > bench.cuts.size}
           on.click={choose_place(index)}
         >
           if cut is some(made) {
-            <CutterIcon cutter={made.cutter}/>
+            <Sketch cuts={[made]}/>
           } else if index == bench.cuts.size {
             <Icon name={icons.plus}/>
           }
@@ -91,6 +92,18 @@ pub view CutList() {
       <Tool command={:start_over}>"Start over"</Tool>
     </div>
   </section>
+}
+
+// In grains from the pumpkin's middle.
+fn place_of(cut: Cut) -> Text {
+  across = if cut.x < 0 { "{-cut.x} left" } else { "{cut.x} right" }
+  down = if cut.y < 0 { "{-cut.y} up" } else { "{cut.y} down" }
+  match (cut.x, cut.y) {
+    (0, 0) => "In the middle"
+    (0, _) => down
+    (_, 0) => across
+    else => "{across}, {down}"
+  }
 }
 
 fn choose_place(index: Int) {

@@ -107,3 +107,30 @@ test "a slider's change is saved, and can be undone" {
   tab.click("Cut 2: triangle")
   expect readings(tab) == changed and changed != ["0°", "5"]
 }
+
+test "the list shows where each cut lies, in a sketch and in words" {
+  tab = open_tab("/")
+  click_at(tab, 0, 16)
+  tab.click("Make cut 4")
+  for (cut, words) in [
+    ("Cut 1: triangle", "28 left, 18 up"),
+    ("Cut 2: triangle", "28 right, 18 up"),
+    ("Cut 3: smile", "16 down"),
+    ("Cut 4: smile", "In the middle"),
+  ] {
+    expect tab.attribute(cut, "title") == words
+  }
+
+  for key in ["right", "right"] { tab.press(key) }
+  expect tab.attribute("Cut 4: smile", "title") == "2 right"
+
+  // The face is 136 grains wide. These are the middles of the boxes round the cuts.
+  faces = tab.bounding_boxes(css(".cuts .face"))
+  cuts = tab.bounding_boxes(css(".cuts .cut"))
+  for index, (x, y) in [(-28.0, -21.0), (28.0, -21.0), (0.0, 15.0), (2.0, -1.0)] {
+    (face, cut) = (faces[index], cuts[index])
+    scale = 136.0 / face.width
+    expect ((cut.x - face.x + (cut.width - face.width) / 2.0) * scale - x).abs() < 1.0
+    expect ((cut.y - face.y + (cut.height - face.height) / 2.0) * scale - y).abs() < 1.0
+  }
+}

@@ -3,6 +3,7 @@ import ../rules/cutters { Cutter }
 import ../rules/geometry { bounds }
 import ../state/calendar
 import ../state/workshop
+import ./sketch { corners_of }
 
 fn choose(cutter: Cutter) {
   workshop.pick_up(cutter)
@@ -23,14 +24,12 @@ pub view Tray() {
   </section>
 }
 
-pub view CutterIcon(cutter: Cutter) {
+view CutterIcon(cutter: Cutter) {
   outline = cutter.outline()
   (_, corner) = bounds(outline)
   reach = max(corner.x, 22.0) + 2.0
 
   <svg viewBox="{-reach} -17 {2.0 * reach} 32" aria-hidden="true" fill="currentColor">
-    <polygon
-      points={outline.map(point => "{point.x.to_fixed(1)},{point.y.to_fixed(1)}").join(" ")}
-    />
+    <polygon points={corners_of(outline)}/>
   </svg>
 }

@@ -1,0 +1,18 @@
+// A small picture of where some cuts lie on the fresh pumpkin's face.
+import ../rules/cutters { Cut }
+import ../rules/geometry { Point }
+import ../rules/shell { face_edge }
+
+pub view Sketch(cuts: List<Cut>) {
+  <svg viewBox="-68 -54 136 108" aria-hidden="true">
+    <polygon class="face" points={corners_of(face_edge)}/>
+    for index, cut in cuts key index {
+      <polygon class="cut" points={corners_of(cut.outline())}/>
+    }
+  </svg>
+}
+
+// An outline, as a polygon's `points`.
+pub fn corners_of(outline: [Point]) -> Text {
+  outline.map(point => "{point.x.to_fixed(1)},{point.y.to_fixed(1)}").join(" ")
+}
