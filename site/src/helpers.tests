@@ -101,3 +101,15 @@ pub fn color_on_card(tab: BrowserTab, x: Int, y: Int, day: Int = 10) -> (Int, In
 pub const blue = (143, 199, 245)
 pub const gold = (255, 226, 122)
 pub const red = (217, 70, 62)
+
+// Colors from all over day 10's card, some of them along the edge of the pumpkin's shadow.
+pub fn card_picture(tab: BrowserTab) -> List<(Int, Int, Int)> {
+  [0, 28].flat_map(x => List.filled_by(32, step => color_on_card(tab, x, 3 * step - 47)))
+}
+
+pub fn face_at(smile: Int) -> List<Cut> {
+  [-28, 28].map(x => Cut { cutter: :triangle, x, y: -18 }) + [Cut { cutter: :smile, y: smile }]
+}
+
+// This is the face at 16.
+pub const blind_dare = "/?blind-dare=03001a16240500521624050636382405"

@@ -64,6 +64,33 @@ pub fn round_from(code: Str) -> Round? {
   }
 }
 
+// The same dare, under a blind round's rules.
+pub fn blind_round_from(code: Str) -> Round? {
+  claim never panics
+
+  // It has the same portrait and cutters, but is filed apart.
+  claim if round_from(code) returns found {
+    if found is some(dare) {
+      result is some(blind)
+        and blind.is_blind()
+        and blind.id == "blind-{dare.id}"
+        and blind.champion == dare.champion
+        and blind.days == dare.days
+    } else {
+      result is none
+    }
+  }
+
+  dare = try round_from(code)
+  Round {
+    ..dare,
+    id: "blind-{dare.id}",
+    name: "A Friend's Blind Dare",
+    brief: "This is what ten days made of someone's carving. You have five pumpkins to match it, and each sags only once it's entered.",
+    kind: :blind_dare,
+  }
+}
+
 fn bytes_of(cut: Cut) -> List<u8> {
   claim cut_from(result) == cut
   claim result.size == 5 and spells_cut(result, 0, cut)

@@ -7,6 +7,8 @@ import ./pumpkin { Pumpkin }
 
 pub const free_cut_limit = 12
 
+pub type Kind = ordinary | blind_dare
+
 // The portraits are drawn from a real carving, the champion's, so every round can be won.
 pub data Round {
   // Saved work is filed under this, so it mustn't change.
@@ -20,10 +22,13 @@ pub data Round {
   // The first night's portrait also has these cuts, which would spoil the later face. So the round
   // can't be won outright by tracing that portrait.
   decoys: List<Cut> = [],
+  kind: Kind = :ordinary,
 } where head_start <= champion.size
 
 // A round with no portraits is for carving whatever one likes.
 pub fn Round.is_free(self) -> Bool { @days.is_empty() }
+
+pub fn Round.is_blind(self) -> Bool { @kind != :ordinary }
 
 pub fn Round.portraits(self) -> List<Portrait> {
   claim never panics

@@ -1,7 +1,9 @@
 // The address says which round is open, so that Back and a reload both work.
+import browser
 import router
 import widgets/toasts
 import ../rules/contest { own_patch, rounds }
+import ../rules/cutters { Cut }
 import ../rules/dare
 import ../rules/round { Round }
 import ./calendar
@@ -9,13 +11,23 @@ import ./hints
 import ./judging
 import ./workshop
 
+var home = "{window.location.origin}{window.location.pathname}"
+
 pub fn requested_round() -> Round {
   if requested_dare() is some(dared) { return dared }
   if router.query("round") == own_patch.id { return own_patch }
   rounds.first_where(it => router.query("round") == it.id) else rounds[0]
 }
 
-fn requested_dare() -> Round? { dare.round_from(try router.query("dare")) }
+fn requested_dare() -> Round? {
+  if router.query("dare") is some(code) { return dare.round_from(code) }
+  dare.blind_round_from(try router.query("blind-dare"))
+}
+
+// The code comes last, so that a blind link that's cut short can't open as an ordinary dare.
+pub fn dare_link(cuts: [Cut], is_blind: Bool) -> Text {
+  "{@home}?{if is_blind { "blind-dare" } else { "dare" }}={dare.code_for(cuts)}"
+}
 
 pub fn go_to(chosen: Round) {
   if chosen.id != workshop.round.id { router.push("?round={chosen.id}") }
@@ -24,7 +36,8 @@ pub fn go_to(chosen: Round) {
 task follow {
   restart on router.url
 
-  if router.query("dare") is not none and requested_dare() is none {
+  is_dare = router.query("dare") is not none or router.query("blind-dare") is not none
+  if is_dare and requested_dare() is none {
     toasts.show("That dare's link is damaged, so here's the contest instead.", kind: :warning)
   }
 

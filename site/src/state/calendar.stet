@@ -1,22 +1,26 @@
 // The day that's being looked at.
 import ../rules/mesh { Day, last_day }
+import ./blind
 
 pub var day: Day = 0
 
 // The picture glides from one day to the next, so this may lie between two.
 pub var shown_day = 0.0
 
+// Whatever asks for another day, shut days stay on the first night.
+tested claim not blind.are_days_shut or (@day == 0 and @shown_day == 0.0)
+
 const days_a_second = 14.0
 
 pub fn go_to(chosen: Day) {
   play.stop()
-  @day = chosen
+  @day = if blind.are_days_shut { 0 } else { chosen }
 }
 
 // Goes to a day at once, with no glide.
 pub fn jump_to(chosen: Day) {
   go_to(chosen)
-  @shown_day = F64(chosen)
+  @shown_day = F64(@day)
 }
 
 task glide {
@@ -35,6 +39,7 @@ task glide {
 pub action play() {
   restart if running
 
+  if blind.are_days_shut { return }
   (@day, @shown_day) = (0, 0.0)
   for next in 1..=last_day {
     await sleep(280ms)

@@ -1,11 +1,12 @@
 // A hint gives away one of the champion's cuts, and shows until that cut has been made.
 import ../rules/cutters { Cut }
+import ./blind
 import ./calendar
 import ./workshop
 
 var asked_for: Cut? = none
 
-pub live next = workshop.round.next_hint(workshop.bench.cuts)
+pub live next = if blind.is_on { none } else { workshop.round.next_hint(workshop.bench.cuts) }
 pub live shown = if @asked_for == @next { @next } else { none }
 
 pub fn ask() {

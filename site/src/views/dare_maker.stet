@@ -1,10 +1,9 @@
 // The link that dares a friend to match a carving of one's own.
-import browser
 import icons { Icon }
 import widgets/toasts
-import ../rules/dare
 import ../rules/judge { Portrait }
 import ../rules/mesh { last_day }
+import ../state/address
 import ../state/workshop
 import ./easel { PortraitCard }
 
@@ -22,13 +21,17 @@ action copy_link(link: Text) {
 pub view Forecast() {
   portrait = Portrait { day: last_day, face: workshop.carved.face_on(last_day) }
 
-  <PortraitCard portrait={portrait} mark={none}/>
+  <PortraitCard portrait={portrait} carved={workshop.carved} mark={none}/>
 }
 
 pub view DareMaker() {
-  var home = "{window.location.origin}{window.location.pathname}"
-  live link = "{@home}?dare={dare.code_for(workshop.bench.cuts)}"
+  var is_blind = false
+  live link = address.dare_link(workshop.bench.cuts, @is_blind)
 
+  <div class="blind">
+    <label><input type="checkbox" checked={edit @is_blind}/>"Blind"</label>
+    <small class="muted">"Five tries, and no hints"</small>
+  </div>
   if workshop.bench.cuts.is_empty() {
     <p class="brief">"Make a cut, and your link will appear here."</p>
   } else {

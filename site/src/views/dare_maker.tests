@@ -1,5 +1,6 @@
 import test_tabs { css, open_tab }
 import ../helpers { call_the_judge, carve, color_on_card, expect_openings, gold, marks_shown }
+import ../helpers { blind_dare, face_at }
 import ../rules/cutters { Cut }
 import ../rules/pumpkin { Pumpkin }
 import ../state/commands
@@ -54,7 +55,7 @@ test "no shortcut acts from inside the link's box" {
 }
 
 test "a damaged dare says so, and opens the first round" {
-  tab = open_tab("/?dare=0208005025")
+  tab = open_tab(each("/?dare=0208005025", "/?blind-dare=0208005025"))
   expect tab.is_visible("That dare's link is damaged, so here's the contest instead.")
   expect tab.texts(css(".round h2")) == ["Old Faithful"]
 }
@@ -65,4 +66,15 @@ test "the forecast shows the face on day 10" {
   carve(tab, [slot])
   sunk_to = Pumpkin([slot]).sags[10].moved(slot.middle()).y.round().to_int_clamped()
   expect color_on_card(tab, 0, -20) != gold and color_on_card(tab, 0, sunk_to) == gold
+}
+
+test "Blind is off at first, and ticking it makes a blind dare's link" {
+  tab = open_tab("/?round=own-patch")
+  expect not tab.is_checked("Blind")
+  carve(tab, face_at(16))
+  expect tab.value("The dare's link").ends_with("/?dare=03001a16240500521624050636382405")
+  tab.click("Blind")
+  tab.click("Copy the dare")
+  link = tab.value("The dare's link")
+  expect tab.copied() == link and link.ends_with(blind_dare)
 }

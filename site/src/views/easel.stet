@@ -2,13 +2,19 @@
 import browser
 import ../paint/likeness { extra_color, frame_for, matched_color, wanted_color }
 import ../rules/judge { Percent, Portrait }
+import ../rules/pumpkin { Pumpkin }
+import ../state/blind
 import ../state/calendar
 import ../state/workshop
 
 pub view Easel() {
   <div class="portraits">
     for index, portrait in workshop.portraits key portrait.day {
-      <PortraitCard portrait={portrait} mark={workshop.marks[index]}/>
+      if blind.is_on {
+        <BlindCard portrait={portrait}/>
+      } else {
+        <PortraitCard portrait={portrait} carved={workshop.carved} mark={workshop.marks[index]}/>
+      }
     }
   </div>
   <ul class="legend">
@@ -18,15 +24,22 @@ pub view Easel() {
   </ul>
 }
 
-pub view PortraitCard(portrait: Portrait, mark: Percent?) {
+// Even the shadow behind the portrait sags, so this card is never given the cuts on the bench.
+view BlindCard(portrait: Portrait) {
+  live carved = Pumpkin([])
+
+  <PortraitCard portrait={portrait} carved={@carved} mark={none}/>
+}
+
+pub view PortraitCard(portrait: Portrait, carved: Pumpkin, mark: Percent?) {
   var surface: HTMLCanvasElement? = none
 
   task repaint {
-    restart on @surface, portrait, workshop.carved
+    restart on @surface, portrait, carved
 
     canvas = @surface else return
     pen = frame_for(portrait.day).fresh_pen(canvas) else return
-    likeness.paint(pen, portrait, workshop.carved)
+    likeness.paint(pen, portrait, carved)
   }
 
   frame = frame_for(portrait.day)

@@ -1,4 +1,5 @@
 .timeline {
+  position: relative;
   display: flex;
   align-items: center;
   gap: 0.9rem;
@@ -25,4 +26,16 @@ output {
   text-align: end;
   font: 600 1.05rem var(--font-heading);
   white-space: nowrap;
+}
+
+/* The reason takes the numbers' place, so that nothing moves when the days shut or open. */
+.shut ol { visibility: hidden; }
+.shut output { align-self: start; }
+
+.shut p {
+  position: absolute;
+  inset: auto 0.5rem 0.6rem 3.8rem;
+  margin: 0;
+  font-size: min(0.8rem, 3.2vw);
+  color: var(--candle);
 }

@@ -1,14 +1,16 @@
 // The slider that moves through the days.
 import icons { Icon }
 import ../rules/mesh { last_day }
+import ../state/blind
 import ../state/calendar
 import ../state/commands
 
 pub view Timeline() {
-  <div class="timeline">
+  <div class="timeline" class.shut={blind.are_days_shut}>
     <button
       class="icon"
       aria-label={if calendar.play.running { "Pause" } else { "Play the ten days" }}
+      disabled={blind.are_days_shut}
       on.click={if calendar.play.running { calendar.play.stop() } else { calendar.play() }}
     >
       <Icon name={if calendar.play.running { icons.pause } else { icons.play }}/>
@@ -21,6 +23,7 @@ pub view Timeline() {
         min="0"
         max={last_day}
         value={calendar.day}
+        disabled={blind.are_days_shut}
         on.input={calendar.go_to(value)}
         on.keydown={commands.leave_arrows_alone(event)}
       />
@@ -29,5 +32,6 @@ pub view Timeline() {
       </ol>
     </div>
     <output>{calendar.name_of(calendar.day)}</output>
+    if blind.are_days_shut { <p>"Enter these cuts with the judge to see them sag."</p> }
   </div>
 }

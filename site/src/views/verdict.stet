@@ -4,6 +4,7 @@ import widgets/dialog
 import ../rules/contest
 import ../rules/judge { Ribbon, ribbon_for, score }
 import ../state/address
+import ../state/blind
 import ../state/calendar
 import ../state/hints
 import ../state/judging { Verdict }
@@ -11,7 +12,7 @@ import ../state/workshop
 import ./rosette { Rosette }
 
 pub view JudgesTable() {
-  points = score(workshop.marks)
+  points = if blind.is_on { 0 } else { score(workshop.marks) }
 
   <div class="scale" role="img" aria-label="Your score so far is {points}%">
     <div class="filled" style.width="{points}%"></div>
@@ -34,7 +35,7 @@ pub view JudgesTable() {
     <button
       class="primary"
       aria-busy={judging.call_the_judge.running}
-      disabled={workshop.bench.cuts.is_empty()}
+      disabled={workshop.bench.cuts.is_empty() or blind.is_on}
       on.click={judging.call_the_judge()}
     >
       <Icon name={icons.award}/>
