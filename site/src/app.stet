@@ -4,6 +4,7 @@ import widgets/tooltips
 import ./state/commands
 import ./state/judging
 import ./state/saved
+import ./state/shelves
 import ./state/workshop
 import ./views/dare_maker { DareMaker, Forecast }
 import ./views/easel { Easel }
@@ -15,9 +16,12 @@ import ./views/tools { Adjustments, CutList }
 import ./views/tray { Tray }
 import ./views/verdict { JudgesTable }
 
-// Only two functions write to the browser's storage, and only calling the judge can win a ribbon.
-claim never uses Storage.set except [saved.keep_cuts, saved.keep_score]
+// Only three functions write to the browser's storage, and only calling the judge can win a ribbon
+// or use a pumpkin.
+claim never uses Storage.set except [saved.keep_cuts, saved.keep_score, shelves.keep_shelf]
 claim never uses saved.keep_score except [judging.call_the_judge]
+claim never uses shelves.enter_pumpkin except [judging.call_the_judge]
+claim never uses shelves.keep_shelf except [shelves.enter_pumpkin]
 
 // Cuts are only saved by the function that first takes up what other tabs have carved.
 claim never uses saved.keep_cuts except [workshop.save]

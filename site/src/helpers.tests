@@ -1,5 +1,5 @@
 // Ways for the page tests to touch and read the pumpkin, by places in grains.
-import test_tabs { BrowserTab, TestColor, css, wait }
+import test_tabs { BrowserTab, TestColor, css, open_tab, wait }
 import ./rules/cutters { Cut }
 import ./rules/progress { Progress }
 
@@ -113,3 +113,43 @@ pub fn face_at(smile: Int) -> List<Cut> {
 
 // This is the face at 16.
 pub const blind_dare = "/?blind-dare=03001a16240500521624050636382405"
+
+// Carves the face with its smile at this height, or moves the smile there.
+pub fn make_face(tab: BrowserTab, smile: Int) {
+  if tab.is_visible("Cut 3: smile") {
+    tab.click("Cut 3: smile")
+    words = tab.attribute("Cut 3: smile", "title") else panic("no place")
+    drag(tab, (0, words.cut(' ').0.to_int() else panic("not a face")), (0, smile))
+  } else {
+    carve(tab, face_at(smile))
+  }
+}
+
+// Enters each face in turn, and returns the verdicts.
+pub fn enter_faces(tab: BrowserTab, smiles: [Int]) -> List<Text> {
+  var verdicts = List<Text>()
+  for smile in smiles {
+    make_face(tab, smile)
+    heading = call_the_judge(tab)
+    verdicts.push("{tab.texts(css(".verdict b")).join("")} {heading}")
+    tab.press("escape")
+  }
+
+  verdicts
+}
+
+pub fn open_blind(address: Str = blind_dare, browser: Str = "tab") -> BrowserTab {
+  tab = open_tab(address, browser: browser)
+  tab.set_frame_rate(1)
+  tab
+}
+
+// The marks on the shelf, and how many pumpkins the page says are left.
+pub fn expect_shelf(tab: BrowserTab, marks: [Text], left: Int) {
+  expect tab.texts(css(".shelf button")) == marks
+  expect tab.texts(css("#pumpkins-left")) == ["{left.with_noun("pumpkin", "pumpkins")} left"]
+}
+
+pub fn ribbon_shown(tab: BrowserTab) -> Text? {
+  if tab.count(css(".pinned")) == 0 { none } else { tab.name_of(css(".pinned svg")) }
+}

@@ -1,6 +1,10 @@
 // Until a blind round ends, the page doesn't show how cuts that haven't been entered would sag.
-import test_tabs { BrowserTab, css, open_tab, wait }
+import test_tabs { BrowserTab, css, wait }
 import ../helpers { age_shown, blind_dare, blue, card_picture, carve, face_at, marks_shown }
+import ../helpers {
+  call_the_judge, click_at, enter_faces, expect_shelf, make_face, open_blind, ribbon_shown,
+}
+import ./calendar
 
 with test_tabs
 
@@ -14,12 +18,13 @@ fn are_days_open(tab: BrowserTab) -> Bool {
 
 test "the right cuts get no mark, no hint and no later day until they're entered" {
   set_time_limit(120s)
-  tab = open_tab(blind_dare)
-  tab.set_frame_rate(2)
+  tab = open_blind()
   (portrait_alone, first_night) = (card_picture(tab), age_shown(tab))
   expect portrait_alone.has(blue) and not are_days_open(tab)
   carve(tab, face_at(16))
   expect marks_shown(tab).is_empty() and tab.count(css(".goal.reached")) == 0
+  expect_shelf(tab, [], 5)
+  expect tab.name_of(css(".scale")) == "You have no mark yet"
   expect tab.is_disabled("Hint") and card_picture(tab) == portrait_alone
 
   expect not are_days_open(tab)
@@ -30,8 +35,7 @@ test "the right cuts get no mark, no hint and no later day until they're entered
 }
 
 test "an ordinary round's day and hint don't carry over to a blind one" {
-  tab = open_tab(blind_dare)
-  tab.set_frame_rate(2)
+  tab = open_blind()
   first_night = age_shown(tab)
   tab.click("Round 1: Old Faithful")
   tab.click("Hint")
@@ -41,4 +45,66 @@ test "an ordinary round's day and hint don't carry over to a blind one" {
   tab.back()
   wait(2s)
   expect age_shown(tab) == first_night and not tab.has_text(css(".advice"), "green outline")
+}
+
+test "the days open for the cuts that were entered, in any order, and the judge for any others" {
+  set_time_limit(120s)
+  tab = open_blind()
+  expect tab.is_disabled("Call the judge")
+  expect enter_faces(tab, [20]) == ["55% No ribbon this time"]
+  expect_shelf(tab, ["55%"], 4)
+  expect are_days_open(tab) and tab.is_disabled("Call the judge")
+  for day in 0..=10 {
+    tab.type("Day", "{day}")
+    expect tab.texts(css("output")) == [calendar.name_of(day)]
+  }
+
+  make_face(tab, 19)
+  expect not are_days_open(tab) and tab.is_enabled("Call the judge")
+  expect tab.name_of(css(".scale")) == "Your best mark is 55%"
+  tab.click("Undo")
+  expect are_days_open(tab)
+
+  for button in ["Cut 1: triangle", "Remove", "Triangle"] { tab.click(button) }
+  expect not are_days_open(tab)
+  click_at(tab, -28, -18)
+  expect are_days_open(tab) and tab.is_disabled("Call the judge")
+  expect tab.is_visible("These cuts are entered")
+}
+
+test "the mark is hidden until the verdict, and nothing withdraws the pumpkin" {
+  set_time_limit(120s)
+  tab = open_blind()
+  make_face(tab, 19)
+  tab.click("Call the judge")
+  wait(1s)
+  expect_shelf(tab, ["?"], 4)
+  expect not tab.screen().contains("64%") and ribbon_shown(tab) is none
+  expect tab.count(css(".goal.reached, .ribbon-yellow:not(.goal)")) == 0
+  match each("Undo", "Pause", "undo key", "reload", "round 1", "another tab") {
+    "undo key" => tab.press("ctrl+z")
+    "reload" => tab.reload()
+    "round 1" => {
+      tab.click("Round 1: Old Faithful")
+      tab.back()
+    }
+    "another tab" => open_blind().click("Make cut 4")
+    button => tab.click(button)
+  }
+
+  for time in [0s, 4s] {
+    wait(time)
+    expect_shelf(tab, ["64%"], 4)
+    expect tab.count(css(".verdict")) == 0 and ribbon_shown(tab) == "Yellow ribbon"
+  }
+}
+
+test "a blind dare and the same dare unticked keep their progress apart" {
+  set_time_limit(120s)
+  tab = open_blind(blind_dare.replace("blind-", ""))
+  carve(tab, face_at(16))
+  expect marks_shown(tab) == ["100% alike"] and call_the_judge(tab) == "Blue ribbon"
+  tab.visit(blind_dare)
+  expect_shelf(tab, [], 5)
+  expect tab.is_visible("Cuts: 0 of 4") and ribbon_shown(tab) is none
 }

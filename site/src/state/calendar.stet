@@ -23,6 +23,13 @@ pub fn jump_to(chosen: Day) {
   @shown_day = F64(@day)
 }
 
+// Clearing the browser's storage can shut the days while the cuts stay as they were.
+task stay_shut {
+  run while blind.are_days_shut
+
+  jump_to(0)
+}
+
 task glide {
   run while @shown_day != F64(@day)
 

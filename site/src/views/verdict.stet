@@ -10,11 +10,20 @@ import ../state/hints
 import ../state/judging { Verdict }
 import ../state/workshop
 import ./rosette { Rosette }
+import ./shelf { PumpkinShelf }
 
 pub view JudgesTable() {
-  points = if blind.is_on { 0 } else { score(workshop.marks) }
+  is_blind = workshop.round.is_blind()
+  points = if is_blind { judging.best } else { score(workshop.marks) }
+  label = if not is_blind {
+    "Your score so far is {points}%"
+  } else if blind.marked.entries.is_empty() {
+    "You have no mark yet"
+  } else {
+    "Your best mark is {points}%"
+  }
 
-  <div class="scale" role="img" aria-label="Your score so far is {points}%">
+  <div class="scale" role="img" aria-label={label}>
     <div class="filled" style.width="{points}%"></div>
     for ribbon in Ribbon.all {
       <span
@@ -27,6 +36,7 @@ pub view JudgesTable() {
       </span>
     }
   </div>
+  if is_blind { <PumpkinShelf/> }
   <div class="choices">
     <button disabled={hints.next is none or hints.shown is not none} on.click={hints.ask()}>
       <Icon name={icons.lightbulb}/>
@@ -35,7 +45,7 @@ pub view JudgesTable() {
     <button
       class="primary"
       aria-busy={judging.call_the_judge.running}
-      disabled={workshop.bench.cuts.is_empty() or blind.is_on}
+      disabled={not judging.can_call}
       on.click={judging.call_the_judge()}
     >
       <Icon name={icons.award}/>
