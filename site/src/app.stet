@@ -21,7 +21,7 @@ import ./views/verdict { JudgesTable }
 claim never uses Storage.set except [saved.keep_cuts, saved.keep_score, shelves.keep_shelf]
 claim never uses saved.keep_score except [judging.call_the_judge]
 claim never uses shelves.enter_pumpkin except [judging.call_the_judge]
-claim never uses shelves.keep_shelf except [shelves.enter_pumpkin]
+claim never uses shelves.keep_shelf except [shelves.enter_pumpkin, shelves.put_on_card]
 
 // Cuts are only saved by the function that first takes up what other tabs have carved.
 claim never uses saved.keep_cuts except [workshop.save]

@@ -153,3 +153,6 @@ pub fn expect_shelf(tab: BrowserTab, marks: [Text], left: Int) {
 pub fn ribbon_shown(tab: BrowserTab) -> Text? {
   if tab.count(css(".pinned")) == 0 { none } else { tab.name_of(css(".pinned svg")) }
 }
+
+// Which pumpkin the card names, and its mark.
+pub fn card_caption(tab: BrowserTab) -> Text { tab.texts(css(".whose, .mark")).join(": ") }

@@ -41,3 +41,10 @@ pub fn enter(offered: [Cut]) -> Bool {
 }
 
 pub fn show_mark() { @awaited = none }
+
+// Makes an entered pumpkin's cuts the player's, and puts it on the card.
+pub fn choose(index: Int) {
+  entry = @marked.entries.get(index) else return
+  workshop.start_from(entry.cuts)
+  shelves.put_on_card(workshop.round.id, index)
+}

@@ -20,6 +20,11 @@ pub fn enter_pumpkin(id: Str, entry: Entry) -> Bool {
   newest.enter(entry) and keep_shelf(id, newest)
 }
 
+pub fn put_on_card(id: Str, index: Int) {
+  var newest = read_shelf(id)
+  if newest.choose(index) { _ = keep_shelf(id, newest) }
+}
+
 pub fn keep_shelf(id: Str, changed: Shelf) -> Bool {
   key = prefix + id
   if Storage.get(:local, key) is some(text) and json.try_decode<Shelf>(text) is none {

@@ -121,8 +121,10 @@ pub fn remove() {
   settle()
 }
 
-pub fn start_over() {
-  set_bench(@round.bench_with(@round.first_cuts()))
+pub fn start_over() { start_from(@round.first_cuts()) }
+
+pub fn start_from(earlier: [Cut]) {
+  set_bench(@round.bench_with(earlier))
   settle()
 }
 

@@ -14,7 +14,7 @@
 .portrait:hover, .portrait[aria-pressed="true"] { border-color: #a9844a; }
 canvas { display: block; width: 100%; }
 
-.day, .mark {
+.day, .mark, .whose {
   position: absolute;
   top: 0.3rem;
   font: 600 1rem var(--font-heading);
@@ -22,6 +22,7 @@ canvas { display: block; width: 100%; }
 }
 
 .day { left: 0.6rem; }
+.whose { inset: auto 0 0.1rem; text-align: center; }
 .mark { right: 0.6rem; color: var(--candle); font-variant-numeric: lining-nums tabular-nums; }
 
 .legend {
@@ -48,5 +49,5 @@ canvas { display: block; width: 100%; }
 @media (max-width: 42rem) {
   .portraits { display: flex; justify-content: center; gap: 0.4rem; }
   .portrait { flex: 1; max-width: 13rem; margin-inline: auto; }
-  .day, .mark { font-size: 0.8rem; }
+  .day, .mark, .whose { font-size: 0.8rem; }
 }

@@ -26,12 +26,18 @@ pub view Easel() {
 
 // Even the shadow behind the portrait sags, so this card is never given the cuts on the bench.
 view BlindCard(portrait: Portrait) {
-  live carved = Pumpkin([])
+  live entry = blind.marked.on_card.map(index => blind.marked.entries[index])
+  live carved = Pumpkin(@entry?.cuts else [])
 
-  <PortraitCard portrait={portrait} carved={@carved} mark={none}/>
+  <PortraitCard
+    portrait={portrait}
+    carved={@carved}
+    mark={@entry?.mark}
+    number={blind.marked.on_card.map(index => index + 1)}
+  />
 }
 
-pub view PortraitCard(portrait: Portrait, carved: Pumpkin, mark: Percent?) {
+pub view PortraitCard(portrait: Portrait, carved: Pumpkin, mark: Percent?, number: Int? = none) {
   var surface: HTMLCanvasElement? = none
 
   task repaint {
@@ -57,6 +63,7 @@ pub view PortraitCard(portrait: Portrait, carved: Pumpkin, mark: Percent?) {
       on.mount={@surface = element}
     ></canvas>
     <span class="day">{calendar.name_of(portrait.day)}</span>
+    if number is some(entered) { <span class="whose">"Pumpkin {entered}"</span> }
     if mark is some(percent) { <span class="mark">"{percent}% alike"</span> }
   </button>
 }

@@ -18,5 +18,6 @@ p { display: flex; justify-content: space-between; margin: 0 0 0.3rem; font-size
   color: var(--ribbon, inherit);
 }
 
+.places button[aria-pressed="true"] { border-color: var(--candle); background: #3b2a24; }
 .places button :global(svg) { width: 100%; height: 2rem; }
 .unused { border: 1px dashed #5a4c7d; border-radius: var(--radius); }

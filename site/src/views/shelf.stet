@@ -31,7 +31,9 @@ view Entered(index: Int, entry: Entry) {
   <button
     class="ribbon-{won?.name else "none"}"
     aria-label="Pumpkin {index + 1}: {if mark is some(it) { "{it}%" } else { "with the judge" }}"
+    aria-pressed={blind.is_on and blind.marked.on_card == index}
     disabled={mark is none}
+    on.click={blind.choose(index)}
   >
     <Sketch cuts={entry.cuts}/>
     if mark is some(percent) { "{percent}%" } else { "?" }
