@@ -1,3 +1,4 @@
+import ./blind_contest { blind_rounds }
 import ./geometry { Outline }
 import ./judge { Portrait, marks, score }
 import ./pumpkin { Pumpkin }
@@ -5,10 +6,13 @@ import ./sheet { Sheet, expect_recorded, summary_of }
 
 fn score_of(round: Round, cuts: [Cut]) -> Int { score(marks(Pumpkin(cuts), round.portraits())) }
 
-expect Set.of(rounds.map(round => round.id)).size == rounds.size
+// The blind rounds have to be as fair as the eight.
+const judged: List<Round> = rounds + blind_rounds
+
+expect Set.of(judged.map(round => round.id)).size == judged.size
 
 // Saved ids are read in small letters.
-expect (rounds + [own_patch]).all(round => round.id == round.id.lower_ascii())
+expect (judged + [own_patch]).all(round => round.id == round.id.lower_ascii())
 
 test "each round leads to the next, the last to the player's own patch, and a dare nowhere" {
   for index in 1..rounds.size { expect round_after(rounds[index - 1]) == rounds[index] }
@@ -19,8 +23,10 @@ test "each round leads to the next, the last to the player's own patch, and a da
 // Saved cuts and ribbons are filed under a round's id, and were made for its portraits.
 const recorded_rounds: Str = embed "recorded/rounds.txt"
 
-fn round_lines() -> List<Text> {
-  (rounds + [own_patch]).flat_map(round => {
+const recorded_blind_rounds: Str = embed "recorded/blind_rounds.txt"
+
+fn round_lines(listed: [Round]) -> List<Text> {
+  listed.flat_map(round => {
     cutters = round.cutters().map(cutter => cutter.name).sorted().join(", ")
     ["{round.id}: {round.first_cuts().size} of {round.cut_limit()} cuts made, with {cutters}"]
       + round.portraits().map(it => "{round.id} on day {it.day}: {summary_of(it.face)}")
@@ -28,15 +34,19 @@ fn round_lines() -> List<Text> {
 }
 
 test "each round has the id, the cutters, the limit and the portraits that it always has" {
-  expect_recorded(round_lines(), recorded_rounds)
+  set_time_limit(120s)
+  expect_recorded(round_lines(rounds + [own_patch]), recorded_rounds)
+  expect_recorded(round_lines(blind_rounds), recorded_blind_rounds)
 }
 
 test "the champion's cuts win the blue ribbon" {
-  for round in rounds { expect score_of(round, round.champion) >= 88 }
+  set_time_limit(120s)
+  for round in judged { expect score_of(round, round.champion) >= 88 }
 }
 
 test "following the hints wins the blue ribbon, within the round's limit" {
-  for round in rounds {
+  set_time_limit(120s)
+  for round in judged {
     var bench = round.bench_with(round.first_cuts())
     for _ in 0..round.cut_limit() {
       hint = round.next_hint(bench.cuts) else break
@@ -50,7 +60,8 @@ test "following the hints wins the blue ribbon, within the round's limit" {
 }
 
 test "no round begins with a ribbon, and every cut is needed for the blue" {
-  for round in rounds {
+  set_time_limit(120s)
+  for round in judged {
     expect score_of(round, round.first_cuts()) < 60
     for index in 0..round.champion.size {
       expect score_of(round, round.champion[..index] + round.champion[index + 1..]) < 88
@@ -59,7 +70,8 @@ test "no round begins with a ribbon, and every cut is needed for the blue" {
 }
 
 test "the face matches the last portrait only after it has sagged" {
-  for round in rounds {
+  set_time_limit(120s)
+  for round in judged {
     last = round.portraits().last() else panic("no portrait")
     expect last.day == 10
     expect marks(Pumpkin(round.champion), [Portrait { ..last, day: 0 }])[0] < 40
@@ -67,7 +79,8 @@ test "the face matches the last portrait only after it has sagged" {
 }
 
 test "tracing the last portrait onto a fresh pumpkin wins nothing" {
-  for round in rounds {
+  set_time_limit(120s)
+  for round in judged {
     sag = Pumpkin(round.champion).sags[10]
     traced = round.champion.map(cut => {
       place = sag.moved(cut.middle())
@@ -79,7 +92,8 @@ test "tracing the last portrait onto a fresh pumpkin wins nothing" {
 }
 
 test "a hand that slips by a grain still wins a ribbon" {
-  for round in rounds {
+  set_time_limit(120s)
+  for round in judged {
     expect score_of(round, round.champion.map(cut => cut.moved_to(cut.x + 1, cut.y + 1))) >= 60
   }
 }

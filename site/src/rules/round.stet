@@ -7,7 +7,7 @@ import ./pumpkin { Pumpkin }
 
 pub const free_cut_limit = 12
 
-pub type Kind = ordinary | blind_dare
+pub type Kind = ordinary | blind_round(number: Int) | blind_dare
 
 // The portraits are drawn from a real carving, the champion's, so every round can be won.
 pub data Round {
