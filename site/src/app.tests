@@ -79,7 +79,7 @@ test "the help lists the keys, which do nothing while it's open" {
 }
 
 test "the page fits a phone, a tablet and a laptop" {
-  tab = open_tab(each("/?round=two-faced", "/?round=own-patch"))
+  tab = open_tab(each("/?round=two-faced", "/?round=own-patch", "/?round=blind-100"))
   for (width, height) in [(340, 700), (768, 1024), (1366, 680)] {
     tab.resize(width, height)
     expect not tab.overflows_horizontally(css("html"))
@@ -96,7 +96,7 @@ test "on a phone, calling the judge brings the pumpkin into view" {
 
 test "no run of clicks and keys breaks the page" {
   set_time_limit(120s)
-  tab = open_tab(each("/", "/?round=own-patch"))
+  tab = open_tab(each("/", "/?round=own-patch", "/?round=blind-100"))
   tab.set_frame_rate(2)
   tab.run_random_steps(60)
 }

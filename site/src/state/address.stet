@@ -2,6 +2,7 @@
 import browser
 import router
 import widgets/toasts
+import ../rules/blind_contest { blind_rounds }
 import ../rules/contest { own_patch, rounds }
 import ../rules/cutters { Cut }
 import ../rules/dare
@@ -15,8 +16,13 @@ var home = "{window.location.origin}{window.location.pathname}"
 
 pub fn requested_round() -> Round {
   if requested_dare() is some(dared) { return dared }
+  if requested_blind_round() is some(numbered) { return numbered }
   if router.query("round") == own_patch.id { return own_patch }
   rounds.first_where(it => router.query("round") == it.id) else rounds[0]
+}
+
+fn requested_blind_round() -> Round? {
+  blind_rounds.first_where(it => router.query("round") == it.id)
 }
 
 fn requested_dare() -> Round? {
@@ -39,6 +45,11 @@ task follow {
   is_dare = router.query("dare") is not none or router.query("blind-dare") is not none
   if is_dare and requested_dare() is none {
     toasts.show("That dare's link is damaged, so here's the contest instead.", kind: :warning)
+  }
+
+  is_numbered = (router.query("round") else "").starts_with("blind-")
+  if is_numbered and requested_blind_round() is none {
+    toasts.show("The blind rounds go from 1 to 100, so here's the contest instead.", kind: :warning)
   }
 
   requested = requested_round()

@@ -104,7 +104,9 @@ test "a blind dare and the same dare unticked keep their progress apart" {
   tab = open_blind(blind_dare.replace("blind-", ""))
   carve(tab, face_at(16))
   expect marks_shown(tab) == ["100% alike"] and call_the_judge(tab) == "Blue ribbon"
-  tab.visit(blind_dare)
-  expect_shelf(tab, [], 5)
-  expect tab.is_visible("Cuts: 0 of 4") and ribbon_shown(tab) is none
+  for address in [blind_dare, "/?round=blind-1"] {
+    tab.visit(address)
+    expect_shelf(tab, [], 5)
+    expect tab.is_visible("Cuts: 0 of 4") and ribbon_shown(tab) is none
+  }
 }

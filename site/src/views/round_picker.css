@@ -1,6 +1,6 @@
 nav { display: flex; flex-wrap: wrap; gap: 0.5rem; margin-inline-start: auto; }
 button[aria-current="true"] { box-shadow: 0 0 0 2px var(--night), 0 0 0 4px var(--candle); }
-.own { height: 2.2rem; min-height: 0; border-radius: 2rem; }
+.named { height: 2.2rem; min-height: 0; border-radius: 2rem; }
 
 .number {
   justify-content: center;
@@ -16,5 +16,5 @@ button.number.won { border-color: transparent; background: var(--ribbon); color:
 
 @media (max-width: 42rem) {
   nav { justify-content: space-between; gap: 0.5rem 0.2rem; }
-  .own { flex: 1 0 100%; justify-content: center; }
+  .named { flex: 1 0 45%; justify-content: center; }
 }

@@ -4,8 +4,11 @@ import ../rules/judge { ribbon_for }
 import ../state/address
 import ../state/saved
 import ../state/workshop
+import ./blind_board { BlindBoard }
 
 pub view RoundPicker() {
+  var is_board_open = false
+
   <nav aria-label="Rounds">
     for index, round in rounds {
       won = ribbon_for(saved.so_far.best_in(round.id))
@@ -22,11 +25,20 @@ pub view RoundPicker() {
       </button>
     }
     <button
-      class="own"
+      class="named"
+      aria-haspopup="dialog"
+      aria-current={workshop.round.kind is :blind_round(_)}
+      on.click={@is_board_open = true}
+    >
+      "Blind rounds"
+    </button>
+    <button
+      class="named"
       aria-current={workshop.round.id == own_patch.id}
       on.click={address.go_to(own_patch)}
     >
       "Carve your own"
     </button>
   </nav>
+  if @is_board_open { <BlindBoard on.close={@is_board_open = false}/> }
 }
