@@ -30,6 +30,8 @@ fn requested_dare() -> Round? {
   dare.blind_round_from(try router.query("blind-dare"))
 }
 
+pub fn round_link(round: Round) -> Text { "{@home}?round={round.id}" }
+
 // The code comes last, so that a blind link that's cut short can't open as an ordinary dare.
 pub fn dare_link(cuts: [Cut], is_blind: Bool) -> Text {
   "{@home}?{if is_blind { "blind-dare" } else { "dare" }}={dare.code_for(cuts)}"

@@ -1,5 +1,6 @@
 // A blind round's five pumpkins, and what they let the player see.
 import widgets/toasts
+import ../rules/blind_contest { blind_rounds }
 import ../rules/cutters { Cut }
 import ../rules/judge { score }
 import ../rules/shelf { Entry, Shelf }
@@ -22,6 +23,13 @@ pub fn marked_in(id: Str) -> Shelf {
 pub live is_on = workshop.round.is_blind() and not @marked.has_ended()
 
 pub live are_days_shut = workshop.round.is_blind() and not @entered.opens_days(workshop.bench.cuts)
+
+// A numbered round that has ended leads to the lowest that hasn't, and a dare leads nowhere.
+pub live next_round = if workshop.round.kind is :blind_round(_) and not @is_on {
+  blind_rounds.first_where(round => not marked_in(round.id).has_ended())
+} else {
+  none
+}
 
 // Uses a pumpkin on these cuts, and hides its mark. If it can't, it says why and returns false.
 pub fn enter(offered: [Cut]) -> Bool {

@@ -11,7 +11,9 @@ pub view PumpkinShelf() {
   <section class="shelf" aria-label="Your five pumpkins">
     <p>
       <b id="pumpkins-left">"{left.with_noun("pumpkin", "pumpkins")} left"</b>
-      if blind.is_on and blind.entered.find(workshop.bench.cuts) is not none {
+      if not blind.is_on {
+        <span class="muted">"The round has ended"</span>
+      } else if blind.entered.find(workshop.bench.cuts) is not none {
         <span class="muted">"These cuts are entered"</span>
       }
     </p>

@@ -9,6 +9,7 @@ import ../state/calendar
 import ../state/hints
 import ../state/judging { Verdict }
 import ../state/workshop
+import ./ending { Ending, NextBlindRound }
 import ./rosette { Rosette }
 import ./shelf { PumpkinShelf }
 
@@ -52,6 +53,7 @@ pub view JudgesTable() {
       "Call the judge"
     </button>
   </div>
+  if is_blind and not blind.is_on { <Ending/> }
   if judging.verdict is some(verdict) { <Announcement verdict={verdict}/> }
 }
 
@@ -77,6 +79,7 @@ view Announcement(verdict: Verdict) {
     if Ribbon.all.first_where(ribbon => ribbon.needs > verdict.points) is some(next) {
       <p class="muted">"The {next.name} ribbon takes {next.needs}% on every portrait."</p>
     }
+    if workshop.round.is_blind() and not blind.is_on { <p>"That ends the round."</p> }
     <footer>
       <button
         on.click={
@@ -98,6 +101,7 @@ view Announcement(verdict: Verdict) {
           if next.is_free() { "Carve your own" } else { "Next round" }
         </button>
       }
+      <NextBlindRound/>
     </footer>
   </dialog.Dialog>
 }
