@@ -78,6 +78,20 @@ test "the help lists the keys, which do nothing while it's open" {
   expect tab.count(css("dialog")) == 0 and tab.value("Day") == "0"
 }
 
+test "the help says what wins, and explains blind rounds" {
+  tab = open_tab("/")
+  tab.resize(390, 800)
+  tab.click("How to play")
+  expect tab.bounding_box(css("dialog h2")).y > 0.0
+  for words in [
+    "60% on every portrait wins a yellow ribbon, 75% a red and 88% a blue.",
+    "A portrait doesn't have to be all gold.",
+    "You get five pumpkins and no hints",
+  ] {
+    expect tab.has_text(css("dialog"), words)
+  }
+}
+
 test "the page fits a phone, a tablet and a laptop" {
   tab = open_tab(each("/?round=two-faced", "/?round=own-patch", "/?round=blind-100"))
   for (width, height) in [(340, 700), (768, 1024), (1366, 680)] {

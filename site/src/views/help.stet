@@ -2,6 +2,7 @@
 import icons { Icon }
 import widgets/dialog
 import widgets/shortcuts
+import ../rules/judge { Ribbon }
 import ../state/commands
 
 pub view Help() {
@@ -12,7 +13,8 @@ pub view Help() {
   </button>
   if @is_open {
     <dialog.Dialog class="help" aria-label="How to play" on.close={@is_open = false}>
-      <h2>"The judge comes in ten days"</h2>
+      // The focus starts here, or a long help would open scrolled to its button.
+      <h2 tabindex="-1" autofocus>"The judge comes in ten days"</h2>
       <div class="parts">
         <div>
           <p>
@@ -24,7 +26,7 @@ pub view Help() {
             <li>"Choose a cutter, and click the pumpkin to stamp it."</li>
             <li>"Drag the cut to move it, and drag its knob to turn it."</li>
             <li>"Slide through the days to see what becomes of it."</li>
-            <li>"Call the judge when the portraits have turned gold."</li>
+            <li>"Call the judge when your marks are high enough for a ribbon."</li>
           </ol>
           <p>
             "The shell slumps most where it has least support: above wide cuts, and out at the cheeks. A piece that's cut off from the rest falls out at once."
@@ -32,9 +34,17 @@ pub view Help() {
           <p>
             "The judge looks only at the openings, and only on the portraits' days. Your mark is the area that's open in both faces, out of all that's open in either."
           </p>
+          <p>
+            "{Ribbon.yellow.needs}% on every portrait wins a yellow ribbon, {Ribbon.red.needs}% a red and {Ribbon.blue.needs}% a blue. A portrait doesn't have to be all gold."
+          </p>
         </div>
         <shortcuts.Sheet commands={commands.keyed}/>
       </div>
+      <h3>"Blind rounds and blind dares"</h3>
+      <p>
+        "You get five pumpkins and no hints, and you see cuts sag only once you've entered them. Calling the judge uses a pumpkin, and can't be taken back. The card then keeps that pumpkin for you to correct against, and you can choose any on the shelf to go back to its cuts."
+      </p>
+      <p>"Your best mark gives the ribbon. A blue ribbon or the fifth pumpkin ends the round."</p>
       <footer>
         <button class="primary" on.click={@is_open = false}>"Back to the pumpkin"</button>
       </footer>
