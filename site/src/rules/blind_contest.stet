@@ -11,7 +11,7 @@ fn read_rounds() -> List<Round> {
   List.filled_by(lines.size, index => Round {
     id: "blind-{index + 1}",
     name: "Blind Round {index + 1}",
-    brief: "You have five pumpkins to match this face, and each sags only once it's entered. A blue ribbon ends the round.",
+    brief: "You have five pumpkins to match this face, and you see each sag only once you call the judge.",
     champion: lines[index].split(',').list().map(text => read_cut(text) else panic("not a cut")),
     kind: :blind_round(index + 1),
   })

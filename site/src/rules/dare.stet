@@ -86,7 +86,7 @@ pub fn blind_round_from(code: Str) -> Round? {
     ..dare,
     id: "blind-{dare.id}",
     name: "A Friend's Blind Dare",
-    brief: "This is what ten days made of someone's carving. You have five pumpkins to match it, and each sags only once it's entered.",
+    brief: "You have five pumpkins to match a friend's, and you see each sag only once you call the judge.",
     kind: :blind_dare,
   }
 }

@@ -8,7 +8,7 @@ import ./calendar
 
 with test_tabs
 
-const why_shut = "Enter these cuts with the judge to see them sag."
+const why_shut = "The days stay shut until you call the judge."
 
 fn are_days_open(tab: BrowserTab) -> Bool {
   is_open = tab.is_enabled("Day")

@@ -1,3 +1,3 @@
-.blind { display: flex; align-items: center; gap: 0.75rem; }
+.blind { display: flex; align-items: last baseline; gap: 0.75rem; }
 .blind label { margin: 0; }
 button { justify-content: center; min-height: 2.6rem; font-weight: 600; }

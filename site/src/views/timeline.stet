@@ -32,6 +32,6 @@ pub view Timeline() {
       </ol>
     </div>
     <output>{calendar.name_of(calendar.day)}</output>
-    if blind.are_days_shut { <p>"Enter these cuts with the judge to see them sag."</p> }
+    if blind.are_days_shut { <p>"The days stay shut until you call the judge."</p> }
   </div>
 }
