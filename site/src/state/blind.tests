@@ -4,6 +4,8 @@ import ../helpers { age_shown, blind_dare, blue, card_picture, carve, face_at, m
 import ../helpers {
   call_the_judge, click_at, enter_faces, expect_shelf, make_face, open_blind, ribbon_shown,
 }
+import ../rules/cutters { Cut }
+import ../rules/dare { code_for }
 import ./calendar
 
 with test_tabs
@@ -109,4 +111,33 @@ test "a blind dare and the same dare unticked keep their progress apart" {
     expect_shelf(tab, [], 5)
     expect tab.is_visible("Cuts: 0 of 4") and ribbon_shown(tab) is none
   }
+}
+
+// All that's written, and all that's drawn apart from the fresh cuts themselves.
+fn all_shown(tab: BrowserTab) -> (Text, Text?, Int, List<(Int, Int, Int)>) {
+  bar = tab.attribute(css(".filled"), "style")
+  (tab.screen(), bar, tab.count(css(".goal.reached")), card_picture(tab))
+}
+
+test "the page is the same for the right cuts as for wrong ones, before and after a pumpkin" {
+  set_time_limit(120s)
+  tab = open_blind()
+  for smiles in [List<Int>(), [19]] {
+    _ = enter_faces(tab, smiles)
+    make_face(tab, 36)
+    wrong = all_shown(tab)
+    make_face(tab, 16)
+    expect all_shown(tab) == wrong
+  }
+}
+
+test "the largest blind dare takes thirteen cuts, and keeps them on its shelf" {
+  set_time_limit(120s)
+  cuts = List.filled_by(12, at => Cut { cutter: :circle, x: at % 4 * 26 - 39, y: at / 4 * 26 - 22 })
+  tab = open_blind("/?blind-dare={code_for(cuts)}")
+  carve(tab, cuts + [cuts[0]])
+  expect call_the_judge(tab) == "Blue ribbon"
+  tab.reload()
+  for button in ["Start over", "Pumpkin 1: 100%"] { tab.click(button) }
+  expect tab.is_visible("Cuts: 13 of 13") and marks_shown(tab) == ["100% alike"]
 }

@@ -5,7 +5,7 @@
 // they couldn't save.
 import json
 import storage
-import ../rules/shelf { Entry, Shelf }
+import ../rules/shelf { Entry, Shelf, keeps_entries }
 
 const prefix = "shelf/"
 
@@ -16,11 +16,20 @@ pub fn shelf_in(id: Str) -> Shelf { @by_round.get(id) else Shelf() }
 
 // Returns false, and changes nothing, if the pumpkin is refused or can't be saved.
 pub fn enter_pumpkin(id: Str, entry: Entry) -> Bool {
+  // However stale this tab is, it saves every pumpkin that it has just read from storage.
+  claim before keep_shelf(key, changed) {
+    last read_shelf(key) returned stored and keeps_entries(stored, changed)
+  }
+
   var newest = read_shelf(id)
   newest.enter(entry) and keep_shelf(id, newest)
 }
 
 pub fn put_on_card(id: Str, index: Int) {
+  claim before keep_shelf(key, changed) {
+    last read_shelf(key) returned stored and keeps_entries(stored, changed)
+  }
+
   var newest = read_shelf(id)
   if newest.choose(index) { _ = keep_shelf(id, newest) }
 }
