@@ -11,6 +11,10 @@ pub const last_day = 10
 // Day 0 is the night of the carving.
 pub type Day = Int where 0 <= it <= last_day
 
+pub fn day_name(day: Day) -> Text {
+  if day == 0 { "First night" } else { "Day {day}" }
+}
+
 const spacing = 5
 const knots_across = columns / spacing + 1
 const knots_down = rows / spacing + 1

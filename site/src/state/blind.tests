@@ -6,7 +6,7 @@ import ../helpers {
 }
 import ../rules/cutters { Cut }
 import ../rules/dare { code_for }
-import ./calendar
+import ../rules/mesh { day_name }
 
 with test_tabs
 
@@ -58,7 +58,7 @@ test "the days open for the cuts that were entered, in any order, and the judge 
   expect are_days_open(tab) and tab.is_disabled("Call the judge")
   for day in 0..=10 {
     tab.type("Day", "{day}")
-    expect tab.texts(css("output")) == [calendar.name_of(day)]
+    expect tab.texts(css("output")) == [day_name(day)]
   }
 
   make_face(tab, 19)

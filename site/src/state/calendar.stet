@@ -53,7 +53,3 @@ pub action play() {
     @day = next
   }
 }
-
-pub fn name_of(which: Day) -> Text {
-  if which == 0 { "First night" } else { "Day {which}" }
-}

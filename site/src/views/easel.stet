@@ -2,6 +2,7 @@
 import browser
 import ../paint/likeness { extra_color, frame_for, matched_color, wanted_color }
 import ../rules/judge { Percent, Portrait }
+import ../rules/mesh { day_name }
 import ../rules/pumpkin { Pumpkin }
 import ../state/blind
 import ../state/calendar
@@ -62,7 +63,7 @@ pub view PortraitCard(portrait: Portrait, carved: Pumpkin, mark: Percent?, numbe
       aria-hidden="true"
       on.mount={@surface = element}
     ></canvas>
-    <span class="day">{calendar.name_of(portrait.day)}</span>
+    <span class="day">{day_name(portrait.day)}</span>
     if number is some(entered) { <span class="whose">"Pumpkin {entered}"</span> }
     if mark is some(percent) { <span class="mark">"{percent}% alike"</span> }
   </button>

@@ -1,6 +1,6 @@
 // The slider that moves through the days.
 import icons { Icon }
-import ../rules/mesh { last_day }
+import ../rules/mesh { day_name, last_day }
 import ../state/blind
 import ../state/calendar
 import ../state/commands
@@ -19,7 +19,7 @@ pub view Timeline() {
       <input
         type="range"
         aria-label="Day"
-        aria-valuetext={calendar.name_of(calendar.day)}
+        aria-valuetext={day_name(calendar.day)}
         min="0"
         max={last_day}
         value={calendar.day}
@@ -31,7 +31,7 @@ pub view Timeline() {
         for day in 0..=last_day { <li>"{day}"</li> }
       </ol>
     </div>
-    <output>{calendar.name_of(calendar.day)}</output>
+    <output>{day_name(calendar.day)}</output>
     if blind.are_days_shut { <p>"The days stay shut until you call the judge."</p> }
   </div>
 }

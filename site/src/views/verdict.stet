@@ -3,6 +3,7 @@ import icons { Icon }
 import widgets/dialog
 import ../rules/contest
 import ../rules/judge { Ribbon, ribbon_for, score }
+import ../rules/mesh { day_name }
 import ../state/address
 import ../state/blind
 import ../state/calendar
@@ -73,7 +74,7 @@ view Announcement(verdict: Verdict) {
     <p class="remark">{remark(won)}</p>
     <ul>
       for (day, mark) in verdict.marks key day {
-        <li>"{calendar.name_of(day)}: " <b>"{mark}%"</b></li>
+        <li>"{day_name(day)}: " <b>"{mark}%"</b></li>
       }
     </ul>
     if Ribbon.all.first_where(ribbon => ribbon.needs > verdict.points) is some(next) {
