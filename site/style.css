@@ -53,6 +53,9 @@ main {
   box-shadow: 0 0 0 1px var(--edge);
 }
 
+/* Where the slider would be cramped, the picture's button goes below it. */
+.ledge { display: flex; flex-wrap: wrap; align-items: center; background: var(--panel); }
+
 .tools { grid-area: tools; display: grid; gap: 1.25rem; }
 
 .tools h2 {

@@ -1,6 +1,7 @@
 // Carve for Next Week: cut a pumpkin now, so that it matches a portrait once it has sagged.
 import widgets/toasts
 import widgets/tooltips
+import ./state/camera { Camera, CanvasCamera }
 import ./state/commands
 import ./state/judging
 import ./state/saved
@@ -9,12 +10,15 @@ import ./state/workshop
 import ./views/dare_maker { DareMaker, Forecast }
 import ./views/easel { Easel }
 import ./views/help { Help }
+import ./views/picture_button { PictureButton }
 import ./views/round_picker { RoundPicker }
 import ./views/stage { Stage }
 import ./views/timeline { Timeline }
 import ./views/tools { Adjustments, CutList }
 import ./views/tray { Tray }
 import ./views/verdict { JudgesTable }
+
+with Camera = CanvasCamera {}
 
 // Only three functions write to the browser's storage, and only calling the judge can win a ribbon
 // or use a pumpkin.
@@ -38,7 +42,10 @@ view Page() {
     </header>
     <main>
       <div class="tools"><Tray/><Adjustments/><CutList/></div>
-      <section class="porch" aria-label="Your pumpkin"><Stage/><Timeline/></section>
+      <section class="porch" aria-label="Your pumpkin">
+        <Stage/>
+        <div class="ledge"><Timeline/><PictureButton/></div>
+      </section>
       <RoundPanel/>
     </main>
     <tooltips.Tooltips/>

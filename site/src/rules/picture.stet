@@ -13,25 +13,33 @@ const days_shown: List<Day> = [0, 5, 10]
 // The pumpkin on one day.
 pub data Panel { day: Day, sag: Sag, face: List<Outline> }
 
-// The painter is given nothing else, so nothing else on the page can get into a picture.
-pub data Picture { panels: List<Panel>, round_name: Text, marks: List<Text> }
-
-pub fn Picture.new(round: Round, cuts: [Cut]) -> Picture {
+pub fn panels_of(cuts: [Cut]) -> List<Panel> {
   claim never panics
-  claim result.panels.map(panel => panel.day) == [0, 5, 10]
-  claim every panel in result.panels { identical(panel.face, Pumpkin(cuts).face_on(panel.day)) }
-  claim result.round_name == round.name and result.marks.size == round.days.size
-  claim every at, day in round.days {
-    result.marks[at] == "{day_name(day)}: {marks(Pumpkin(cuts), round.portraits())[at]}%"
-  }
+  claim result.map(panel => panel.day) == [0, 5, 10]
+  claim every panel in result { identical(panel.face, Pumpkin(cuts).face_on(panel.day)) }
 
   carved = Pumpkin(cuts)
-  earned = marks(carved, round.portraits())
-  Picture {
-    panels: days_shown.map(day => Panel { day, sag: carved.sags[day], face: carved.face_on(day) }),
+  days_shown.map(day => Panel { day, sag: carved.sags[day], face: carved.face_on(day) })
+}
+
+pub data Caption { title: Text, round_name: Text, marks: Text }
+
+pub fn Caption.new(round: Round, cuts: [Cut]) -> Caption {
+  Caption {
+    title: "Carve for Next Week",
     round_name: round.name,
-    marks: List.filled_by(earned.size, at => "{day_name(round.days[at])}: {earned[at]}%"),
+    marks: marks_in_words(round, cuts).join(", "),
   }
+}
+
+fn marks_in_words(round: Round, cuts: [Cut]) -> List<Text> {
+  claim result.size == round.days.size
+  claim every at, day in round.days {
+    result[at] == "{day_name(day)}: {marks(Pumpkin(cuts), round.portraits())[at]}%"
+  }
+
+  earned = marks(Pumpkin(cuts), round.portraits())
+  List.filled_by(earned.size, at => "{day_name(round.days[at])}: {earned[at]}%")
 }
 
 // A picture shows how cuts sag and what they score, so in a blind round it has to wait for their
@@ -45,13 +53,18 @@ pub fn can_picture(round: Round, cuts: [Cut], marked: Shelf) -> Bool {
   not cuts.is_empty() and (not round.is_blind() or marked.opens_days(cuts))
 }
 
+spec fn give_same_picture(round: Round, cuts: [Cut], others: [Cut]) -> Bool {
+  (if panels_of(cuts) returns these and panels_of(others) returns those { identical(these, those) })
+    and (if Caption(round, cuts) returns one and Caption(round, others) returns other {
+      one == other
+    })
+}
+
 // The same cuts give the same picture, in any order and with any repeats.
 pub proof fn same_cuts_same_picture(round: Round, cuts: [Cut], others: [Cut]) {
   require every cut in cuts { others.has(cut) }
   require every cut in others { cuts.has(cut) }
-  claim if Picture(round, cuts) returns one and Picture(round, others) returns other {
-    identical(one, other)
-  }
+  claim give_same_picture(round, cuts, others)
 
   shell.same_cuts_same_shell(cuts, others)
 }
@@ -60,10 +73,7 @@ pub proof fn same_cuts_same_picture(round: Round, cuts: [Cut], others: [Cut]) {
 pub proof fn pictures_give_nothing_away(round: Round, cuts: [Cut], marked: Shelf) {
   require round.kind != :ordinary and not marked.has_ended() and can_picture(round, cuts, marked)
   claim marked.find(cuts) is some(index)
-    and if Picture(round, cuts) returns saved
-        and Picture(round, marked.entries[index].cuts) returns entered {
-          identical(saved, entered)
-        }
+    and give_same_picture(round, cuts, marked.entries[index].cuts)
 
   if marked.find(cuts) is some(index) {
     same_cuts_same_picture(round, cuts, marked.entries[index].cuts)

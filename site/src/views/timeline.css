@@ -1,10 +1,10 @@
 .timeline {
   position: relative;
+  flex: 1 1 23rem;
   display: flex;
   align-items: center;
   gap: 0.9rem;
   padding: 0.6rem 0.9rem;
-  background: var(--panel);
 }
 
 .days { flex: 1; min-width: 0; }
