@@ -80,6 +80,9 @@ fn fill_box(pen: Pen, left: Int, top: Int, across: Int, down: Int, color: Str) {
 fn set_type(pen: Pen, size: Int, color: Str) {
   pen.font = "700 {size}px {typeface}"
   pen.fill_style = color
+
+  // Otherwise the letters are fitted to the pixels on some screens, and not on others.
+  pen.text_rendering = :geometric_precision
 }
 
 // Centers the words in their room. In a font that's too wide for it, they're narrowed to fit.
