@@ -1,7 +1,12 @@
 // The files that the browser really paints and downloads.
 import test_tabs { BrowserTab, css, open_tab, wait }
-import ../helpers { carve, click_at, is_orange, make_face, ribbon_shown }
+import ../helpers { carve, click_at, face_at, is_orange, make_face, ribbon_shown }
 import ../rules/contest { rounds }
+import ../rules/cutters { Cut }
+import ../rules/dare { code_for }
+import ../rules/geometry { Point, depth_inside }
+import ../rules/pumpkin { Pumpkin }
+import ./bitmap { Bitmap }
 
 with test_tabs
 
@@ -88,4 +93,90 @@ test "saving while the judge is on the way gives the same picture, and the verdi
   expect saved_png(tab) == before and tab.value("Day") == "3"
   wait(3s)
   expect tab.value("Day") == "10" and tab.texts(css(".verdict h2")) == ["Blue ribbon"]
+}
+
+fn picture_of(address: Str, cuts: [Cut]) -> Bitmap {
+  tab = open_tab(address)
+  carve(tab, cuts)
+  Bitmap.from_png(saved_png(tab))
+}
+
+// Each third of the picture is 220 grains wide, and the pumpkin's middle is 110 across and 90 down.
+fn color_in(picture: Bitmap, third: Int, x: Int, y: Int) -> (Int, Int, Int) {
+  picture.color_at(600 * third + (x + 110) * 600 / 220, (y + 90) * 600 / 220)
+}
+
+fn is_lit_in(picture: Bitmap, third: Int, x: Int, y: Int) -> Bool {
+  (red, green, _) = color_in(picture, third, x, y)
+  red > 250 and green > 170
+}
+
+// The largest dare, whose cuts leave little of the face.
+const riddled: List<Cut> =
+  List.filled_by(12, at => Cut { cutter: :circle, x: at % 4 * 26 - 39, y: at / 4 * 26 - 22 })
+
+test "the three faces are the game's for the first night, day 5 and day 10" {
+  set_time_limit(120s)
+  (address, cuts): (Text, List<Cut>) = each(
+    ("/?round=the-charmer", rounds[2].champion),
+    ("/?round=the-howl", rounds[4].champion),
+    ("/?dare={code_for(riddled)}", riddled + [Cut { cutter: :circle, y: 17 }]),
+  )
+  picture = picture_of(address, cuts)
+  for third, day in [0, 5, 10] {
+    face = Pumpkin(cuts).face_on(day)
+    for y in -60..80 by 3 {
+      for x in -75..=75 by 3 {
+        depths = face.map(outline => depth_inside(outline, Point { x: F64(x), y: F64(y) }))
+        if depths.any(depth => depth.abs() < 1.0) { continue }
+        expect is_lit_in(picture, third, x, y) == depths.any(depth => depth > 0.0)
+      }
+    }
+  }
+}
+
+test "the mouth flattens and the moon waxes from left to right, whatever the round" {
+  set_time_limit(120s)
+  picture = Bitmap.from_png(saved_png(round_one(16)))
+  steps = List.filled_by(60, step => step)
+  mouths = [0, 1, 2].map(third => steps.count(y => is_lit_in(picture, third, 0, y)))
+  moons = [0, 1, 2].map(third => steps.count(x => color_in(picture, third, 48 + x, -63).0 > 240))
+  expect mouths[0] > mouths[1] > mouths[2] > 0 and 0 < moons[0] < moons[1] < moons[2]
+  expect picture_of("/?round=own-patch", face_at(16)).rows[..590] == picture.rows[..590]
+}
+
+// The first and last of each run of trues, where a gap of up to `gap` doesn't end a run.
+fn runs(flags: [Bool], gap: Int) -> List<(Int, Int)> {
+  var found = List<(Int, Int)>()
+  for at, is_set in flags {
+    if not is_set { continue }
+    if found.last() is some((_, last)) and at - last <= gap + 1 {
+      found[found.size - 1].1 = at
+    } else {
+      found.push((at, at))
+    }
+  }
+
+  found
+}
+
+// For each line of bright words below the pumpkins, the middle of each phrase, to 100 pixels.
+fn phrases(picture: Bitmap) -> List<List<Int>> {
+  ink = picture.rows[520..].map(row => row.chunks(4).map(pixel => pixel[0] > 200))
+  var found = List<List<Int>>()
+  for (top, bottom) in runs(ink.map(row => row.has(true)), 0) {
+    expect bottom - top >= 25 and bottom < ink.size - 10
+    spans = runs(List.filled_by(picture.width, x => ink[top..=bottom].any(row => row[x])), 60)
+    expect spans.all(((left, right)) => left >= 30 and right < 1770)
+    found.push(spans.map(((left, right)) => (left + right + 100) / 200 * 100))
+  }
+
+  found
+}
+
+test "the labels and the caption are large, bright, and clear of the edges and of each other" {
+  set_time_limit(120s)
+  cuts = rounds[7].champion[..1]
+  expect phrases(picture_of("/?round=two-faced", cuts)) == [[300, 900, 1500], [900], [900], [900]]
+  expect phrases(picture_of("/?round=own-patch", cuts)) == [[300, 900, 1500], [900], [900]]
 }
