@@ -40,7 +40,7 @@ pub fn paint(panels: [Panel], caption: Caption) -> HTMLCanvasElement? {
   }
 
   paint_caption(pen, caption)
-  pen.canvas
+  finished(pen)
 }
 
 // A scene is painted at the stage's size and then shrunk, since its glow is measured in pixels.
@@ -50,7 +50,13 @@ fn paint_scene(panel: Panel) -> HTMLCanvasElement? {
   age = F64(panel.day) / F64(last_day)
   scenery.paint(pen, age)
   lantern.paint(pen, panel.sag, panel.face, age)
-  canvas
+  finished(pen)
+}
+
+// A browser that's short of memory may drop all that was drawn. Not every browser can be asked.
+fn finished(pen: Pen) -> HTMLCanvasElement? {
+  is_lost = pen.is_context_lost() catch _ { false }
+  if is_lost { none } else { pen.canvas }
 }
 
 fn paint_caption(pen: Pen, caption: Caption) {
