@@ -78,7 +78,7 @@ test "the help lists the keys, which do nothing while it's open" {
   expect tab.count(css("dialog")) == 0 and tab.value("Day") == "0"
 }
 
-test "the help says what wins, and explains blind rounds" {
+test "the help says what wins, and explains blind rounds and pictures" {
   tab = open_tab("/")
   tab.resize(390, 800)
   tab.click("How to play")
@@ -87,6 +87,7 @@ test "the help says what wins, and explains blind rounds" {
     "60% on every portrait wins a yellow ribbon, 75% a red and 88% a blue.",
     "A portrait doesn't have to be all gold.",
     "You get five pumpkins and no hints",
+    "“Save a picture”, below the pumpkin",
   ] {
     expect tab.has_text(css("dialog"), words)
   }
@@ -98,6 +99,9 @@ test "the page fits a phone, a tablet and a laptop" {
     tab.resize(width, height)
     expect not tab.overflows_horizontally(css("html"))
     expect tab.bounding_box(css("#stage")).width > 300.0
+    (stage, button) = (tab.bounding_box(css("#stage")), tab.bounding_box("Save a picture"))
+    expect 0.0 < button.y - (stage.y + stage.height) < 80.0
+    expect stage.x < button.x and button.x + button.width < stage.x + stage.width
   }
 }
 

@@ -45,6 +45,10 @@ pub view Help() {
         "You get five pumpkins and no hints, and you see cuts sag only once you've entered them. Calling the judge uses a pumpkin, and can't be taken back. The card then keeps that pumpkin for you to correct against, and you can choose any on the shelf to go back to its cuts."
       </p>
       <p>"Your best mark gives the ribbon. A blue ribbon or the fifth pumpkin ends the round."</p>
+      <h3>"Show someone"</h3>
+      <p>
+        "“Save a picture”, below the pumpkin, downloads your carving on the first night, day 5 and day 10, with its marks. Until a blind round ends, it only works for cuts that the judge has marked."
+      </p>
       <footer>
         <button class="primary" on.click={@is_open = false}>"Back to the pumpkin"</button>
       </footer>
