@@ -30,6 +30,9 @@ claim never uses shelves.keep_shelf except [shelves.enter_pumpkin, shelves.put_o
 // Cuts are only saved by the function that first takes up what other tabs have carved.
 claim never uses saved.keep_cuts except [workshop.save]
 
+// Pictures are only saved by the function that keeps to a blind round's rules.
+claim never uses Camera except [camera.take_picture]
+
 view Page() {
   <div class="page dark" on.keydown={commands.press(event)}>
     <header>

@@ -25,6 +25,8 @@ pub fn panels_of(cuts: [Cut]) -> List<Panel> {
 pub data Caption { title: Text, round_name: Text, marks: Text }
 
 pub fn Caption.new(round: Round, cuts: [Cut]) -> Caption {
+  claim result.round_name == round.name and result.marks == marks_in_words(round, cuts).join(", ")
+
   Caption {
     title: "Carve for Next Week",
     round_name: round.name,

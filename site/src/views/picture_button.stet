@@ -8,7 +8,9 @@ pub view PictureButton() {
 
   <button
     disabled={not camera.can_save}
-    title={if is_held_back { "In a blind round, a picture waits for the judge's mark." } else { none }}
+    title={
+      if is_held_back { "In a blind round, a picture waits for the judge's mark." } else { none }
+    }
     on.click={camera.save_picture()}
   >
     <Icon name={icons.camera}/>
