@@ -54,7 +54,13 @@ main {
 }
 
 /* Where the slider would be cramped, the picture's button goes below it. */
-.ledge { display: flex; flex-wrap: wrap; align-items: center; background: var(--panel); }
+.ledge {
+  position: relative;
+  display: flex;
+  flex-wrap: wrap;
+  align-items: center;
+  background: var(--panel);
+}
 
 .tools { grid-area: tools; display: grid; gap: 1.25rem; }
 

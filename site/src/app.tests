@@ -87,7 +87,7 @@ test "the help says what wins, and explains blind rounds and pictures" {
     "60% on every portrait wins a yellow ribbon, 75% a red and 88% a blue.",
     "A portrait doesn't have to be all gold.",
     "You get five pumpkins and no hints",
-    "“Save a picture”, below the pumpkin",
+    "“Save a picture”, by the pumpkin",
   ] {
     expect tab.has_text(css("dialog"), words)
   }
@@ -100,8 +100,11 @@ test "the page fits a phone, a tablet and a laptop" {
     expect not tab.overflows_horizontally(css("html"))
     expect tab.bounding_box(css("#stage")).width > 300.0
     (stage, button) = (tab.bounding_box(css("#stage")), tab.bounding_box("Save a picture"))
-    expect 0.0 < button.y - (stage.y + stage.height) < 80.0
-    expect stage.x < button.x and button.x + button.width < stage.x + stage.width
+    expect (button.y - (stage.y + stage.height)).abs() < 80.0
+    expect not button.overlaps(tab.bounding_box(css(".advice")))
+    for box in [button, tab.bounding_box(css("output"))] {
+      expect stage.x < box.x and box.x + box.width < stage.x + stage.width
+    }
   }
 }
 

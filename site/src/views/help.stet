@@ -47,7 +47,7 @@ pub view Help() {
       <p>"Your best mark gives the ribbon. A blue ribbon or the fifth pumpkin ends the round."</p>
       <h3>"Show someone"</h3>
       <p>
-        "“Save a picture”, below the pumpkin, downloads your carving on the first night, day 5 and day 10, with its marks. Until a blind round ends, it only works for cuts that the judge has marked."
+        "“Save a picture”, by the pumpkin, downloads your carving on the first night, day 5 and day 10, with its marks. Until a blind round ends, it only works for cuts that the judge has marked."
       </p>
       <footer>
         <button class="primary" on.click={@is_open = false}>"Back to the pumpkin"</button>

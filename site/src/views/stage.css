@@ -18,5 +18,6 @@ canvas { display: block; width: 100%; touch-action: none; }
 .pinned { position: absolute; top: 3%; left: 3%; width: 9%; rotate: -8deg; pointer-events: none; }
 
 @media (max-width: 42rem) {
-  .advice { bottom: 0.25rem; padding-block: 0.1rem; font-size: 0.78rem; }
+  /* The picture's button has the right-hand corner. */
+  .advice { inset: auto 3.5rem 0.25rem 0.25rem; padding: 0.1rem 0.5rem; font-size: 0.78rem; }
 }

@@ -1,6 +1,7 @@
 .timeline {
   position: relative;
   flex: 1 1 23rem;
+  min-width: 0;
   display: flex;
   align-items: center;
   gap: 0.9rem;
