@@ -14,6 +14,9 @@ with test_tabs
 fn saved_png(tab: BrowserTab) -> List<u8> {
   (count, shown, stored) = (tab.downloads().size, tab.screen(), all_stored(tab))
   tab.click("Save a picture")
+
+  // The browser encodes in real time, which a click doesn't wait out. The page's clock stays still.
+  while tab.downloads().size == count and tab.screen() == shown { wait(0s) }
   files = tab.downloads()
   expect files.size == count + 1 and files[count].name == "carve-for-next-week.png"
   expect tab.screen() == shown and all_stored(tab) == stored
