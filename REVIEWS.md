@@ -69,3 +69,80 @@ README.md names each of these gaps. I tried them, and each could hurt a player.
   place of "382405".
 - **A shelf that can't be read shows five unused pumpkins, with no warning.** I only got one by editing
   the browser's storage.
+
+## 2027-01-09, second review, at commit cb498cb
+
+I found six more bugs. The first three are on phones, and the last two are slight. None gives a wrong mark.
+
+**Tried.** I played the released site in Chromium, and looked where the first review didn't: phones held
+sideways, scrolling by touch, windows up to 3840 pixels wide, double clicks, held keys, keys in a slider's
+drag, a verdict over another dialog, Back from another page, full storage, odd addresses and forced colors.
+Touch was emulated, and not tried on a real phone.
+
+In 60 random dares, the mark was within 1.5 points of a count of the card's pixels. In 300 random carvings,
+mirrored cuts gave the mirrored face on day 10, and none of 290 cuts in their holes changed that day's openings.
+
+Places and cuts are given as in the first review.
+
+### Bugs, worst first
+
+**1. Scrolling down to the judge can turn a cut, and so waste a blind round's pumpkin.**
+
+- *Input:* on a touch screen of 390 by 664, open `?blind-dare=03001a16240500521624050636382405`. Cut
+  triangles at (-28, -18) and (28, -18), and then the smile at (0, 16). Swipe straight up to reach
+  "Call the judge", starting on Turn's track, four fifths of the way along. Call the judge.
+- *Right:* the swipe only scrolls, and these cuts win the blue ribbon with 100%. A phone's player has to
+  scroll past the sliders to reach the judge, and an entered pumpkin can't be taken back.
+- *Seen:* the swipe also turned the smile to 115°, as the pumpkin left the screen. The mark was 35%, and
+  a pumpkin was used. A plain slider on an empty page moves in the same way in Chromium.
+
+**2. On a small phone held sideways, the pumpkin fills the screen and won't scroll away.**
+
+- *Input:* on a touch screen of 667 by 375, open round 2 and tap Hint. Then swipe, to get to the cutters.
+- *Right:* the page can be scrolled. The hint asks for the wedge at size 7, which takes the tools below.
+- *Seen:* the stage is 643 by 555, so no cutter, slider, portrait or Undo is in sight. A swipe on the sky
+  does nothing, and one on the pumpkin stamps a cut. Only the 12-pixel strip at the screen's side scrolls.
+
+**3. On a wider phone held sideways, the judge's panel covers a blind round's portrait.**
+
+- *Input:* open `?round=blind-80` on a touch screen of 844 by 340, or of 844 by 290 to allow for the
+  browser's bars.
+- *Right:* the whole portrait can be seen at once, as it can in the eight rounds at those sizes. It's all
+  that a blind round gives the player to go by.
+- *Seen:* it starts wholly hidden, and the panel follows the scrolling. At best 82% of it shows at once in
+  the first window, and 56% in the second. Win `?round=blind-1` in the second, and at best 1% shows.
+
+**4. A double click on the board of blind rounds cuts the pumpkin.**
+
+- *Input:* in a window of 1366 by 768, open "Blind rounds" and double-click 35.
+- *Right:* the round opens uncut, since the player never aimed at its pumpkin.
+- *Seen:* it opens with a cut at (-1, -6), which is saved, and is still there after a reload.
+
+**5. A turn that was taken back returns after a reload.** This is like the first review's bug 4, but by mouse.
+
+- *Input:* in round 1, stamp the smile at (0, 16). Drag Turn to 70°, press W while still holding it, drag
+  it back to 0° and let go. Wait three seconds, and reload.
+- *Right:* the smile is as it was left, at 0° and "77% alike". README.md says that your cuts stay in the browser.
+- *Seen:* it's at 70° and "34% alike", with no warning.
+
+**6. One moon can make two openings.** This is like the first review's bug 1, but with a single cut.
+
+- *Input:* a moon of size 3 at (0, 0), turned -155°.
+- *Right:* one opening, since the cutter is one shape.
+- *Seen:* a speck lies apart from one tip, and a screen reader is told "2 openings". There are two at 40 of
+  the moon's 648 turns and sizes. No other cutter does it at (0, 0).
+
+### For the owner to decide
+
+Each of these may be deliberate, but could hurt a player. README.md names only the last.
+
+- **"Start over" can't be undone once you've left the round.** I pressed it in "Carve your own", looked at
+  round 2 and went Back. The carving was gone, and Undo was disabled.
+- **Pause sends the judge away, with no word.** Call the judge on round 1's perfect face, pause, and play
+  again. Day 10 comes with "100% alike", but no verdict or ribbon until the judge is called again.
+- **"Blind" is unticked by a look at another round,** or by a reload. The link is then the one with hints.
+- **A double click on a sagged pumpkin goes back and also stamps a cut.**
+- **On a phone, "Next round" leaves the page scrolled down,** with the new round's name, brief and portrait
+  above the top of the screen.
+- **Progress that can't be read shows no cuts or ribbons, with no warning.** I only got that by editing the
+  browser's storage.
