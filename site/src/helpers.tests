@@ -1,5 +1,5 @@
 // Ways for the page tests to touch and read the pumpkin, by places in grains.
-import test_tabs { BrowserTab, TestColor, css, open_tab, wait }
+import test_tabs { BrowserTab, TestColor, css, open_blank_tab, open_tab, wait }
 import ./rules/cutters { Cut }
 import ./rules/progress { Progress }
 
@@ -38,6 +38,17 @@ pub fn drag(tab: BrowserTab, from: (Int, Int), to: (Int, Int)) {
   point_to(tab, to.0, to.1)
   tab.pointer_up()
 }
+
+pub fn open_touch_screen(address: Str, width: Int, height: Int) -> BrowserTab {
+  tab = open_blank_tab()
+  tab.add_touch_screen()
+  tab.resize(width, height)
+  tab.visit(address)
+  tab
+}
+
+// How far down the page has been scrolled.
+pub fn scrolled(tab: BrowserTab) -> F64 { -tab.bounding_box(css(".page")).y }
 
 pub fn touch_at(tab: BrowserTab, x: Int, y: Int, finger: Int = 1) {
   (across, down) = on_stage(tab, x, y)

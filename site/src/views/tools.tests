@@ -1,5 +1,8 @@
 import test_tabs { BrowserTab, css, open_tab }
-import ../helpers { click_at, drag, expect_openings, is_lit, marks_shown, point_to }
+import ../helpers {
+  blind_dare, call_the_judge, click_at, drag, expect_openings, expect_shelf, is_lit, make_face,
+  marks_shown, open_touch_screen, point_to, scrolled,
+}
 
 with test_tabs
 
@@ -133,4 +136,44 @@ test "the list shows where each cut lies, in a sketch and in words" {
     expect ((cut.x - face.x + (cut.width - face.width) / 2.0) * scale - x).abs() < 1.0
     expect ((cut.y - face.y + (cut.height - face.height) / 2.0) * scale - y).abs() < 1.0
   }
+}
+
+// Puts a finger on a slider, this share of the way along it, and returns where that is.
+fn touch_slider(tab: BrowserTab, slider: Str, share: F64) -> (F64, F64) {
+  box = tab.bounding_box(slider)
+  (x, y) = (share * box.width, box.height / 2.0)
+  tab.finger_down(slider, x, y)
+  (x, y)
+}
+
+test "swiping up from Turn and Size to reach the judge doesn't waste a blind pumpkin" {
+  tab = open_touch_screen(blind_dare, 390, 664)
+  tab.set_frame_rate(1)
+  make_face(tab, 16)
+  for (slider, share) in [("Turn", 0.8), ("Size", 0.9)] {
+    (x, y) = touch_slider(tab, slider, share)
+    before = scrolled(tab)
+    tab.finger_move(slider, x, y - 80.0)
+    tab.finger_up()
+    expect scrolled(tab) > before + 20.0
+    expect readings(tab) == ["0°", "5"] and tab.value("Turn") == "0" and tab.value("Size") == "5"
+  }
+
+  expect call_the_judge(tab) == "Blue ribbon"
+  tab.press("escape")
+  expect_shelf(tab, ["100%"], 4)
+}
+
+test "a finger's drag along Turn is kept if it lifts, and taken back if it's interrupted" {
+  (is_lifted, turn, mark) = each((false, "0°", "34% alike"), (true, "65°", "27% alike"))
+  tab = open_touch_screen("/", 390, 664)
+  tab.tap("Make cut 3")
+  expect marks_shown(tab) == ["34% alike"]
+  (x, y) = touch_slider(tab, "Turn", 0.5)
+  tab.finger_move("Turn", x + 0.171 * tab.bounding_box("Turn").width, y)
+  expect readings(tab)[0] == "65°" and marks_shown(tab) == ["27% alike"]
+  if is_lifted { tab.finger_up() } else { tab.cancel_touch() }
+  expect readings(tab)[0] == turn and marks_shown(tab) == [mark]
+  tab.reload()
+  expect marks_shown(tab) == [mark]
 }
