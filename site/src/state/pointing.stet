@@ -4,6 +4,7 @@ import ../rules/geometry { Point, depth_inside }
 import ../rules/grip { knob_of }
 import ../rules/shell { face_edge }
 import ./calendar
+import ./sliding
 import ./workshop
 
 pub type Target = nothing | aged_pumpkin | knob | cut(Int) | bare_shell
@@ -67,6 +68,7 @@ fn is_dragging(event: PointerEvent) -> Bool {
 task stop_on_blur {
   loop {
     await Window.wait_for(["blur"])
+    sliding.interrupt()
     workshop.settle()
   }
 }

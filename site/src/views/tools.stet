@@ -3,6 +3,7 @@ import icons { Icon }
 import ../rules/cutters { Cut, half_turn, largest_size }
 import ../state/calendar
 import ../state/commands { Command, is_available, run }
+import ../state/sliding
 import ../state/workshop
 import ./sketch { Sketch }
 
@@ -13,8 +14,7 @@ pub view Adjustments() {
     <h2>
       if workshop.bench.selected is none { "Next cut" } else { "This cut" }
     </h2>
-    <label>
-      <span>"Turn"</span>
+    <Slider label="Turn">
       <input
         type="range"
         aria-label="Turn"
@@ -22,26 +22,25 @@ pub view Adjustments() {
         min={-half_turn}
         max={half_turn}
         value={hand.turn}
-        on.input={workshop.try_pose(Cut { ..workshop.bench.hand, turn: value })}
+        on.input={sliding.set(:turn(value))}
         on.change={workshop.settle()}
-        on.keydown={commands.leave_arrows_alone(event)}
+        on.pointerdown={sliding.press(event)}
       />
       <span class="reading" id="turn">"{hand.degrees()}°"</span>
-    </label>
-    <label>
-      <span>"Size"</span>
+    </Slider>
+    <Slider label="Size">
       <input
         type="range"
         aria-label="Size"
         min="1"
         max={largest_size}
         value={hand.size}
-        on.input={workshop.try_pose(workshop.bench.hand.sized(value))}
+        on.input={sliding.set(:size(value))}
         on.change={workshop.settle()}
-        on.keydown={commands.leave_arrows_alone(event)}
+        on.pointerdown={sliding.press(event)}
       />
       <span class="reading" id="size">"{hand.size}"</span>
-    </label>
+    </Slider>
     <div class="buttons">
       <Tool command={:left}><Icon name={icons.arrow_left}/></Tool>
       <Tool command={:up}><Icon name={icons.arrow_up}/></Tool>
@@ -53,6 +52,24 @@ pub view Adjustments() {
       <Tool command={:remove}><Icon name={icons.eraser}/>"Remove"</Tool>
     </div>
   </section>
+}
+
+// The slider hears the press itself. If this did, it would take the pointer away from the slider.
+view Slider(label: Str, children: view()) {
+  <label
+    on.pointermove={sliding.move(event)}
+    on.pointerup={sliding.lift()}
+    on.pointercancel={sliding.interrupt()}
+    on.touchend={sliding.forget_lost_touch()}
+    on.touchcancel={sliding.forget_lost_touch()}
+    on.keydown={
+      sliding.forget_lost_touch()
+      commands.leave_arrows_alone(event)
+    }
+  >
+    <span>{label}</span>
+    children()
+  </label>
 }
 
 pub view CutList() {

@@ -196,18 +196,23 @@ test "a swipe that scrolls changes nothing, whichever tool it starts on, even be
   set_time_limit(120s)
   tab = open_busy_phone()
   before = state_of(tab)
-  buttons = Command.all.map(it => it.label).filter(label => tab.is_visible(label))
-    + ["Triangle", "Cut 1: triangle", "Make cut 4"]
-  var dice = random.new(each(1, 2))
-  for control in ["Turn", "Size", "Turn", "Size"] + buttons {
+  controls: List<Str> = each(
+    ["Turn", "Size", "Turn", "Size", "Turn", "Size"],
+    ["Triangle", "Nudge left", "Remove", "Cut 1: triangle", "Make cut 4", "Undo", "Start over"],
+  )
+  var dice = random.new(1)
+  for control in controls {
     (x, y) = touch_control(tab, control, 0.05 + 0.9 * dice.float())
-    expect state_of(tab) == before
+
+    // A slider's thumb may go to the finger as it lands, but the cut has to wait.
+    expect readings(tab) == ["0°", "5"] and tab.value("Day") == "10"
 
     // Once it's scrolling, the finger may wander along the control too.
     start = scrolled(tab)
-    tab.finger_move(control, x + 60.0 * dice.float() - 30.0, y + 50.0)
+    inward = if tab.bounding_box(control).x + x < 195.0 { 1.0 } else { -1.0 }
+    tab.finger_move(control, x + 45.0 * inward * dice.float(), y + 50.0)
     expect scrolled(tab) < start and state_of(tab) == before
-    tab.finger_move(control, x + 40.0, y - 50.0)
+    tab.finger_move(control, x + 100.0 * inward, y - 50.0)
     if dice.below(2) == 0 { tab.finger_up() } else { tab.cancel_touch() }
     expect state_of(tab) == before
   }
