@@ -1,6 +1,6 @@
-import ./cutters { CutSize, Cutter, Turn }
+import ./cutters { CutSize, Cutter, Down, Turn }
 import ./geometry { Point, bounds, depth_inside }
-import ./grid { columns, grain_count, place_of }
+import ./grid { columns, grain_at, grain_count, place_of }
 import ./sheet { expect_recorded, summary_of }
 import ./shell { ring }
 
@@ -27,6 +27,28 @@ test "a piece is newly dropped when it's cut free, and not when its hole is chan
   expect free.pieces_dropped_since(hanging) == free.dropped_pieces
   expect free.dropped_pieces.size == 1 and widened.dropped_pieces.size == 1
   expect widened.pieces_dropped_since(free).is_empty()
+}
+
+// One cut at (0, 10), and the same upside down above it, so that their tips point at each other.
+fn facing(cutter: Cutter, size: CutSize, upper: Down) -> List<Cut> {
+  [Cut { cutter, y: 10, size }, Cut { cutter, y: upper, turn: 36, size }]
+}
+
+test "the shell between two cuts falls out if their tips cross at both ends" {
+  cuts = each(facing(:smile, 3, -12), facing(:moon, 2, -4), facing(:smile, 8, -26))
+  [opening] = Pumpkin(cuts).openings else panic("there should be one opening")
+  for y in cuts[1].y..=10 {
+    expect depth_inside(opening, Point { x: 0.0, y: F64(y) }) > 0.0
+  }
+}
+
+test "it stays if the tips miss, or meet exactly, whether on a grain or between two" {
+  unequal: List<Cut> = [
+    Cut { cutter: :smile, y: 10, size: 3 },
+    Cut { cutter: :smile, x: 16, y: -18, turn: 36, size: 7 },
+  ]
+  cuts = each(facing(:smile, 3, -15), facing(:smile, 5, -18), unequal)
+  expect Shell(cuts).is_held[grain_at(0, -3)] and Pumpkin(cuts).openings.size == 2
 }
 
 // How far a slot is from the middle of the piece that it cuts round. The furthest barely overlap.
