@@ -2,9 +2,9 @@
 import browser
 import math { pi }
 import ../rules/cutters { Cut }
+import ../rules/face { face_edge }
 import ../rules/geometry { Outline, Point }
 import ../rules/grip { knob_of }
-import ../rules/shell { face_edge }
 import ./drawing { Pen, dashed, dot, fill, line, stroke, trace }
 
 const steel = "#f3f6fb"

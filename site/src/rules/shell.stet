@@ -1,14 +1,10 @@
 // The fresh shell, with its cuts made and its loose pieces gone.
 import ./cutters { Cut }
+import ./face { depth_in_face }
 import ./falling { held_grains, is_in_rim, is_joined }
-import ./geometry { Outline, Point, bounds, depth_inside, oval }
+import ./geometry { Point, bounds, depth_inside }
 import ./grid { grain_at, grain_count, half_height, half_width }
 import ./slivers { Bite, clings }
-
-// A cutter only bites inside this line, beyond which the shell curves away from it.
-const face_half_width = 68.0
-const face_half_height = 54.0
-pub const face_edge: Outline = oval(face_half_width, face_half_height, 3.0, 64)
 
 // Each grain has a depth, which is how far inside a cut it is. That places a cut's edge between two
 // grains, so that the edge is smooth. Depths are whole numbers, in these parts of a grain.
@@ -220,13 +216,4 @@ fn in_parts(depth: F64) -> Int {
 // The first and last grains that a cut from `low` to `high` can weaken.
 fn grains_round(low: F64, high: F64, limit: Size) -> (Int, Int) {
   ((low - 2.0).to_int_clamped(-limit, limit), (high + 2.0).to_int_clamped(-limit, limit))
-}
-
-// Close to the face's edge, this is about how far inside it the point is.
-fn depth_in_face(point: Point) -> F64 {
-  require point.x.abs() <= 80.0 and point.y.abs() <= 70.0
-  claim if point.x.abs() >= 69.0 or point.y.abs() >= 55.0 { -1000.0 <= result <= 0.0 }
-
-  (across, down) = (point.x.abs() / face_half_width, point.y.abs() / face_half_height)
-  (1.0 - across * across * across - down * down * down) * face_half_height / 3.0
 }

@@ -1,4 +1,5 @@
 import math { tau }
+import ./face { face_edge }
 import ./grid { place_of }
 
 // Four slots round a square of shell, whose middle is at the origin.

@@ -1,8 +1,8 @@
 // What a mouse, a pen or a finger does on the pumpkin.
 import ../paint/scenery { frame }
+import ../rules/face { face_edge }
 import ../rules/geometry { Point, depth_inside }
 import ../rules/grip { knob_of }
-import ../rules/shell { face_edge }
 import ./calendar
 import ./sliding
 import ./workshop

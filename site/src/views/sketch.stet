@@ -1,7 +1,7 @@
 // A small picture of where some cuts lie on the fresh pumpkin's face.
 import ../rules/cutters { Cut }
+import ../rules/face { face_edge }
 import ../rules/geometry { Point }
-import ../rules/shell { face_edge }
 
 pub view Sketch(cuts: List<Cut>) {
   <svg viewBox="-68 -54 136 108" aria-hidden="true">
