@@ -14,3 +14,9 @@ pub fn depth_in_face(point: Point) -> F64 {
   (across, down) = (point.x.abs() / face_half_width, point.y.abs() / face_half_height)
   (1.0 - across * across * across - down * down * down) * face_half_height / 3.0
 }
+
+pub fn is_in_face(point: Point) -> Bool {
+  point.x.abs() < face_half_width
+    and point.y.abs() < face_half_height
+    and depth_in_face(point) > 0.0
+}

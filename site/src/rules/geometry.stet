@@ -11,6 +11,7 @@ pub fn Point.plus(self, other: Point) -> Point { Point { x: @x + other.x, y: @y 
 pub fn Point.minus(self, other: Point) -> Point { Point { x: @x - other.x, y: @y - other.y } }
 pub fn Point.times(self, factor: F64) -> Point { Point { x: @x * factor, y: @y * factor } }
 pub fn Point.dot(self, other: Point) -> F64 { @x * other.x + @y * other.y }
+fn Point.cross(self, other: Point) -> F64 { @x * other.y - @y * other.x }
 pub fn Point.length(self) -> F64 { @dot(self).sqrt() }
 
 // Turns the point clockwise about the origin.
@@ -37,6 +38,31 @@ pub fn oval(half_width: F64, half_height: F64, squareness: F64, corners: Size) -
 pub fn crossing(a: Point, b: Point, y: F64) -> F64? {
   if (a.y > y) == (b.y > y) { return none }
   mix(a.x, b.x, (y - a.y) / (b.y - a.y))
+}
+
+// Anything smaller than this may be no more than an error in the arithmetic.
+const rounding = 1e-11
+
+// Where the edge from `c` to `d` meets the one from `a` to `b`, if it comes from that one's left.
+// So edges that cross or touch have one meeting between them, and parallel edges have none.
+pub fn meeting(a: Point, b: Point, c: Point, d: Point) -> Point? {
+  (one, other, offset) = (b.minus(a), d.minus(c), c.minus(a))
+  slant = one.cross(other)
+  if slant < rounding { return none }
+  (along_one, along_other) = (offset.cross(other) / slant, offset.cross(one) / slant)
+  if max((along_one - 0.5).abs(), (along_other - 0.5).abs()) > 0.5 + rounding { return none }
+  a.plus(one.times(along_one))
+}
+
+// Draws every edge of a clockwise outline in, by no more than twice this tiny distance.
+pub fn shrunk(outline: [Point], distance: F64) -> Outline {
+  List.filled_by(outline.size, index => {
+    corner = outline[index]
+    before = corner.minus(outline[(index + outline.size - 1) % outline.size])
+    after = outline[(index + 1) % outline.size].minus(corner)
+    onward = before.times(distance / before.length()).plus(after.times(distance / after.length()))
+    corner.plus(Point { x: -onward.y, y: onward.x })
+  })
 }
 
 // How far inside the outline the point is. That's negative for a point outside it.

@@ -4,7 +4,8 @@ import ./face { depth_in_face }
 import ./falling { held_grains, is_in_rim, is_joined }
 import ./geometry { Point, bounds, depth_inside }
 import ./grid { grain_at, grain_count, half_height, half_width }
-import ./slivers { Bite, clings }
+import ./rings { ringed_grains }
+import ./slivers { Bite, clings, stays_parted }
 
 // Each grain has a depth, which is how far inside a cut it is. That places a cut's edge between two
 // grains, so that the edge is smooth. Depths are whole numbers, in these parts of a grain.
@@ -24,9 +25,10 @@ pub type Shell {
   claim every grain in 0..grain_count { not is_in_rim(grain) or @is_held[grain] }
 
 pub fn Shell.new(cuts: [Cut]) -> Shell {
-  // A grain is cut just if one of the cuts takes it.
+  // A grain is cut just if one of the cuts takes it, or a ring of them does.
   claim every grain in 0..grain_count {
-    (result.depths[grain] > 0) == any cut in cuts { depths_of(cut)[grain] > 0 }
+    (result.depths[grain] > 0)
+      == (ringed_grains(cuts).has(grain) or any cut in cuts { depths_of(cut)[grain] > 0 })
   }
 
   // A sliver is kept just if it clings to the shell that stays.
@@ -89,15 +91,52 @@ spec fn is_deepest(depth: Int, bites: [Bite], grain: Int) -> Bool {
     and (depth == uncut or any bite in bites { depth == bite[grain] })
 }
 
+// Another cut leaves each grain as deep as it was, and as cut off from the others.
+proof fn more_cuts_bite_deeper(cuts: [Cut], more: [Cut], grain: Int) {
+  require every cut in cuts { more.has(cut) }
+  require 0 <= grain < grain_count
+  claim if Shell(cuts) returns before and Shell(more) returns after {
+    before.depths[grain] <= after.depths[grain]
+      and (after.depths[grain] >= parts_a_grain
+        or stays_parted(bites_of(cuts), bites_of(more), grain))
+  }
+
+  if Shell(cuts) returns _ and Shell(more) returns _ {
+    prove every other in 0..grain_count {
+      ringed_grains(more).has(other) or not ringed_grains(cuts).has(other)
+    } by {
+      rings.cutting_keeps_rings(cuts, more, other)
+    }
+
+    (ring, wider) = (ring_bite(ringed_grains(cuts)), ring_bite(ringed_grains(more)))
+    bites_deeper(bites_of(cuts), ring, bites_of(more), wider, grain)
+  }
+}
+
+proof fn bites_deeper(bites: [Bite], ring: Bite, more: [Bite], wider: Bite, grain: Int) {
+  require more.has(wider) and every bite in bites { more.has(bite) or bite == ring }
+  require ring.size == grain_count and every bite in more { bite.size == grain_count }
+  require 0 <= grain < grain_count and every other in 0..grain_count { ring[other] <= wider[other] }
+  claim deepest(bites)[grain] <= deepest(more)[grain]
+  claim wider[grain] > 0 or stays_parted(bites, more, grain)
+}
+
 pub proof fn same_cuts_same_shell(cuts: [Cut], others: [Cut]) {
   require every cut in cuts { others.has(cut) }
   require every cut in others { cuts.has(cut) }
   claim identical(Shell(cuts), Shell(others))
 
   if Shell(cuts) returns one and Shell(others) returns other {
+    prove every grain in 0..grain_count { one.depths[grain] == other.depths[grain] } by {
+      more_cuts_bite_deeper(cuts, others, grain)
+      more_cuts_bite_deeper(others, cuts, grain)
+    }
+
     prove one.depths == other.depths and one.is_held == other.is_held
     prove every grain in 0..grain_count { one.has_sliver[grain] == other.has_sliver[grain] } by {
-      if one.depths[grain] > 0 {
+      if 0 < one.depths[grain] < parts_a_grain {
+        more_cuts_bite_deeper(cuts, others, grain)
+        more_cuts_bite_deeper(others, cuts, grain)
         slivers.cutting_never_clings(
           bites_of(cuts),
           one.is_held,
@@ -125,6 +164,10 @@ pub proof fn more_cuts_less_shell(cuts: [Cut], more: [Cut]) {
   }
 
   if Shell(cuts) returns before and Shell(more) returns after {
+    prove every grain in 0..grain_count { before.depths[grain] <= after.depths[grain] } by {
+      more_cuts_bite_deeper(cuts, more, grain)
+    }
+
     prove every grain in 0..grain_count { before.is_held[grain] or not after.is_held[grain] } by {
       falling.cutting_never_joins(cut_grains(before.depths), cut_grains(after.depths), grain)
     }
@@ -143,7 +186,7 @@ pub proof fn more_cuts_less_solid(cuts: [Cut], more: [Cut], grain: Int) {
 
   if Shell(cuts) returns before and Shell(more) returns after {
     more_cuts_less_shell(cuts, more)
-    prove before.depths[grain] <= after.depths[grain]
+    more_cuts_bite_deeper(cuts, more, grain)
     if before.depths[grain] <= parts_a_grain {
       deeper_is_less_solid(before.depths[grain], min(after.depths[grain], parts_a_grain))
     }
@@ -174,7 +217,22 @@ pub proof fn air_is_not_solid(cuts: [Cut], grain: Int) {
   }
 }
 
-fn bites_of(cuts: [Cut]) -> List<Bite> { cuts.map(cut => depths_of(cut)) }
+fn bites_of(cuts: [Cut]) -> List<Bite> {
+  cuts.map(cut => depths_of(cut)) + [ring_bite(ringed_grains(cuts))]
+}
+
+// Where a ring of cuts slips between two grains, it takes the whole of the inner one.
+fn ring_bite(ringed: [Int]) -> Bite {
+  require every grain in ringed { 0 <= grain < grain_count }
+  claim result.size == grain_count
+  claim every grain in 0..grain_count {
+    result[grain] == if ringed.has(grain) { parts_a_grain } else { uncut }
+  }
+
+  var depths = List.filled(grain_count, uncut)
+  for grain in ringed { depths[grain] = parts_a_grain }
+  depths
+}
 
 fn depths_of(cut: Cut) -> Bite {
   claim result.size == grain_count

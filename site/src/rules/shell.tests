@@ -10,6 +10,18 @@ pub const ring: List<Cut> = [
   Cut { cutter: :slot, x: 15, turn: 18 },
 ]
 
+// The shell that dares' portraits were first made from, which knows nothing of rings.
+pub fn by_grains_alone(cuts: [Cut]) -> Shell {
+  bites = cuts.map(cut => depths_of(cut))
+  depths = deepest(bites)
+  is_held = held_grains(cut_grains(depths))
+  has_sliver = List.filled_by(
+    grain_count,
+    grain => 0 < depths[grain] < parts_a_grain and clings(bites, is_held, grain),
+  )
+  Shell { depths, is_held, has_sliver }
+}
+
 fn open_count(shell: Shell) -> Int { shell.is_held.count(is_held => not is_held) }
 
 expect open_count(Shell([])) == 0

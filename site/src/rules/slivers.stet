@@ -60,6 +60,12 @@ spec fn fill_grid(bites: [Bite], is_held: [Bool]) -> Bool {
   is_held.size == grain_count and every bite in bites { bite.size == grain_count }
 }
 
+pub spec fn stays_parted(bites: [Bite], more: [Bite], grain: Int) -> Bool {
+  every other in 0..grain_count {
+    if is_parted(bites, grain, other) { is_parted(more, grain, other) }
+  }
+}
+
 // What clings after more cutting clung before it.
 pub proof fn cutting_never_clings(
   bites: [Bite],
@@ -69,7 +75,7 @@ pub proof fn cutting_never_clings(
   grain: Int,
 ) {
   require is_in_face(grain) and fill_grid(bites, was_held) and fill_grid(more, is_held)
-  require every bite in bites { more.has(bite) }
+  require stays_parted(bites, more, grain)
   require every other in 0..grain_count { was_held[other] or not is_held[other] }
   claim if clings(more, is_held, grain) { clings(bites, was_held, grain) }
 

@@ -118,6 +118,21 @@ test "a piece that's cut off falls out, and comes back if the cut is undone" {
   expect not is_lit(tab, -3, 3)
 }
 
+test "the shell between two smiles falls out when their tips cross, and not before" {
+  tab = open_tab("/?round=own-patch")
+  tab.set_frame_rate(2)
+  carve(tab, [
+    Cut { cutter: :smile, y: 10, size: 3 },
+    Cut { cutter: :smile, y: -15, turn: 36, size: 3 },
+  ])
+  expect_openings(tab, 2)
+  expect is_orange(tab, 10, -1)
+  drag(tab, (0, -15), (0, -12))
+  wait(2s)
+  expect_openings(tab, 1)
+  expect is_lit(tab, 10, -1)
+}
+
 test "a hint outlines one missing cut, until it's made" {
   tab = open_tab("/?round=the-charmer")
   carve(tab, [Cut { cutter: :circle, x: -26, y: -16, turn: 9, size: 6 }])
