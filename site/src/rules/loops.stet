@@ -61,20 +61,6 @@ proof fn pulling_keeps_splits(links: [Link], pulled: Link) {
     }
 
   tight = links.map(link => link.after_pulling(pulled))
-  prove every split: Split {
-    if fits(split, links + [pulled]) { can_split(links) and can_split(tight) }
-  } by {
-    splits(split, links)
-    splits(split, tight)
-  }
-
-  prove every split: Split {
-    if pulled.from == pulled.to and not pulled.is_odd and fits(split, links) {
-      can_split(links + [pulled])
-    }
-  } by {
-    splits(split, links + [pulled])
-  }
 
   // The end that was pulled in goes back on whichever side its link asks for.
   prove every split: Split {
@@ -89,10 +75,4 @@ proof fn pulling_keeps_splits(links: [Link], pulled: Link) {
 pub proof fn more_links_keep_loops(links: [Link], more: [Link]) {
   require every link in links { more.has(link) }
   claim if can_split(more) { can_split(links) }
-
-  prove every split: Split {
-    if fits(split, more) { can_split(links) }
-  } by {
-    splits(split, links)
-  }
 }

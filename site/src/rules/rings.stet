@@ -194,10 +194,4 @@ proof fn links_are_kept(place: Point, few: [Blade], joints: [Joint], many: [Blad
       links_round(place, many, more).has(joint.link_for(place))
     }
   }
-
-  prove every joint in joints {
-    if joint.is_between(cuts_sparing(place, few)) {
-      links_round(place, many, more).has(joint.link_for(place))
-    }
-  }
 }
