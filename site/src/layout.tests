@@ -1,5 +1,5 @@
 // What can be seen and reached in a window of any size, from 568 by 280 up.
-import test_tabs { BoundingBox, BrowserTab, css }
+import test_tabs { BoundingBox, BrowserTab, css, wait }
 import ./helpers { open_touch_screen, scrolled, touch_at }
 
 with test_tabs
@@ -38,4 +38,47 @@ test "on a small phone held sideways, swipes reach the tools and the portrait, a
   touch_at(tab, 0, 0)
   tab.finger_up()
   expect tab.is_visible("Cuts: 1 of 4")
+}
+
+// These lie on both sides of each width and height at which the layout changes.
+const widths = [568, 620, 672, 673, 844, 992, 993, 1366, 2560]
+const heights = [280, 340, 375, 450, 560, 640, 768, 1024, 1440]
+
+test "the stage never fills more than three quarters of a touch screen" {
+  set_time_limit(120s)
+  tab = open_touch_screen("/", 568, 280)
+  for width in widths {
+    for height in heights {
+      tab.resize(width, height)
+      stage = tab.bounding_box(css("#stage"))
+      expect stage.width * min(stage.height, F64(height)) <= 0.75 * F64(width * height)
+    }
+  }
+}
+
+// Scrolls as near as it can to having this place on the page at the top of the window.
+fn scroll_to(tab: BrowserTab, top: F64) {
+  tab.scroll_by(css("body"), 0.0, top - scrolled(tab))
+  wait(1s)
+}
+
+test "with the stage in the middle of the screen, a swipe anywhere else scrolls and cuts nothing" {
+  set_time_limit(120s)
+  (width, height) = each((568, 280), (672, 640), (844, 290))
+  tab = open_touch_screen("/?round=blind-1", width, height)
+  first = tab.bounding_box(css("#stage"))
+  var swipes = 0
+  for across in [0.08, 0.3, 0.7, 0.92] {
+    for down in [0.1, 0.5, 0.9] {
+      scroll_to(tab, first.y + (first.height - F64(height)) / 2.0)
+      (x, y, before) = (across * F64(width), down * F64(height), scrolled(tab))
+      finger = BoundingBox { x, y, width: 1.0, height: 1.0 }
+      if finger.overlaps(tab.bounding_box(css("#stage"))) { continue }
+      swipe(tab, x, y, if down < 0.5 { -60.0 } else { 60.0 })
+      expect scrolled(tab) != before and tab.is_visible("Cuts: 0 of 4")
+      swipes += 1
+    }
+  }
+
+  expect swipes >= 3
 }
