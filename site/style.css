@@ -98,4 +98,11 @@ main {
   .wanted { grid-area: wanted; gap: 0.4rem; }
   .entry { grid-area: entry; }
   .round-name { font-size: 1.2rem; }
+
+  /* A finger on the stage carves, so it leaves 30% of the width or of the height for scrolling by.
+     It also fits the screen, unless that would cramp the days. */
+  .porch {
+    width: min(100%, max(70vw, 70svh * 220 / 190), max(21rem, 98svh * 220 / 190));
+    margin-inline: auto;
+  }
 }
