@@ -1,6 +1,7 @@
 // What can be seen and reached in a window of any size, from 568 by 280 up.
-import test_tabs { BoundingBox, BrowserTab, css, wait }
-import ./helpers { open_touch_screen, scrolled, touch_at }
+import test_tabs { BoundingBox, BrowserTab, css, open_tab, wait }
+import ./helpers { call_the_judge, carve, open_touch_screen, scrolled, touch_at }
+import ./rules/blind_contest { blind_rounds }
 
 with test_tabs
 
@@ -81,4 +82,41 @@ test "with the stage in the middle of the screen, a swipe anywhere else scrolls 
   }
 
   expect swipes >= 3
+}
+
+// Scrolls it to the top of the window. Pointing at a place fails if anything else is over it.
+fn expect_seen_whole(tab: BrowserTab, target: Str, height: Int) {
+  scroll_to(tab, scrolled(tab) + tab.bounding_box(target).y - 4.0)
+  box = tab.bounding_box(target)
+  expect is_on_screen(box, height)
+  for (x, y) in [(5.0, 5.0), (5.0, box.height - 5.0), (box.width - 5.0, box.height - 5.0)] {
+    tab.point_at(target, x, y)
+  }
+
+  expect tab.bounding_box(target) == box and not tab.overflows_horizontally(css("html"))
+}
+
+fn win_blind_round_1(tab: BrowserTab) {
+  tab.set_frame_rate(1)
+  carve(tab, blind_rounds[0].champion)
+  expect call_the_judge(tab) == "Blue ribbon"
+  tab.click("Keep carving")
+}
+
+test "on a wide phone held sideways, a blind portrait can be seen whole, before and after the end" {
+  set_time_limit(120s)
+  height = each(340, 290)
+  tab = open_touch_screen("/?round=blind-80", 844, height)
+  expect_seen_whole(tab, css(".portrait"), height)
+  tab.visit("/?round=blind-1")
+  win_blind_round_1(tab)
+  for target in [css(".portrait"), "Copy the result"] { expect_seen_whole(tab, target, height) }
+}
+
+test "on a laptop, a blind portrait and the judge's button show together without scrolling" {
+  tab = open_tab("/?round=blind-80")
+  tab.resize(1366, 768)
+  portrait = tab.bounding_box(css(".portrait"))
+  expect is_on_screen(portrait, 768) and is_on_screen(tab.bounding_box("Call the judge"), 768)
+  expect not portrait.overlaps(tab.bounding_box(css(".entry")))
 }
