@@ -120,3 +120,25 @@ test "on a laptop, a blind portrait and the judge's button show together without
   expect is_on_screen(portrait, 768) and is_on_screen(tab.bounding_box("Call the judge"), 768)
   expect not portrait.overlaps(tab.bounding_box(css(".entry")))
 }
+
+test "in any window and any kind of round, each portrait and the judge can be seen uncovered" {
+  set_time_limit(120s)
+  (round, cards, button): (Str, List<Int>, Str) = each(
+    ("two-faced", [0, 10], "Call the judge"),
+    ("own-patch", [10], "Copy the dare"),
+    ("blind-80", [10], "Call the judge"),
+    ("blind-1", [10], "Blind round 2"),
+  )
+  tab = open_touch_screen("/?round={round}", 1280, 800)
+  if round == "blind-1" { win_blind_round_1(tab) } else { tab.tap("Make cut 1") }
+  for width in [568, 673, 1366] {
+    for height in [280, 319, 320, 420, 543, 544, 768] {
+      tab.resize(width, height)
+      for day in cards {
+        expect_seen_whole(tab, css(".portrait:has(#portrait-{day})"), height)
+      }
+
+      expect_seen_whole(tab, button, height)
+    }
+  }
+}
