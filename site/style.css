@@ -77,9 +77,17 @@ main {
 .round-name { margin: 0; font: 700 1.5rem/1.2 var(--font-heading); }
 .brief { margin: 0; font-size: 0.92rem; line-height: 1.4; color: #d5cde3; }
 
-/* In a short window, the judge stays in reach. */
 @media (min-width: 42.01rem) {
-  .entry { position: sticky; bottom: 0; padding-block: 0.2rem 0.5rem; background: var(--night); }
+  .entry { bottom: 0; padding-block: 0.2rem 0.5rem; background: var(--night); }
+}
+
+/* In a short window the judge stays in reach, so long as a whole portrait still fits above. */
+@media (min-width: 42.01rem) and (min-height: 20rem) {
+  .entry:not(.tall) { position: sticky; }
+}
+
+@media (min-width: 42.01rem) and (min-height: 34rem) {
+  .entry.tall { position: sticky; }
 }
 
 @media (max-width: 62rem) {

@@ -65,7 +65,7 @@ view RoundPanel() {
       <p class="brief">{round.brief}</p>
       if round.is_free() { <Forecast/> } else { <Easel/> }
     </section>
-    <div class="entry">
+    <div class="entry" class.tall={round.is_blind() or round.is_free()}>
       if round.is_free() { <DareMaker/> } else { <JudgesTable/> }
     </div>
   </div>
