@@ -1,0 +1,53 @@
+import test_tabs { BrowserTab, TestColor, open_tab, wait }
+import ../helpers { carve, color_at, is_lit }
+import ../rules/contest { rounds }
+import ../rules/cutters { Cut }
+
+with test_tabs
+
+// These leave a square of shell, which reaches 22 grains from the middle.
+const frame: List<Cut> = [
+  Cut { cutter: :slot, y: -28, size: 9 },
+  Cut { cutter: :slot, y: 28, size: 9 },
+  Cut { cutter: :slot, x: -28, turn: 18, size: 9 },
+  Cut { cutter: :slot, x: 28, turn: 18, size: 9 },
+]
+
+fn open_with(address: Str, cuts: [Cut]) -> BrowserTab {
+  tab = open_tab(address)
+  tab.set_frame_rate(10)
+  carve(tab, cuts)
+  tab
+}
+
+fn colors_down_the_middle(tab: BrowserTab) -> List<TestColor> {
+  List.filled_by(12, step => color_at(tab, 4, 8 * step - 14))
+}
+
+// Whether anything is moving on the stage. It's all over when this returns.
+fn is_tumbling(tab: BrowserTab) -> Bool {
+  wait(200ms)
+  early = colors_down_the_middle(tab)
+  wait(3s)
+  early != colors_down_the_middle(tab)
+}
+
+test "a piece tumbles once, and nothing does when its hole is cut" {
+  (address, cuts, extra) = each(
+    ("/?round=own-patch", frame, Cut { cutter: :slot, size: 9 }),
+    ("/?round=the-howl", rounds[4].champion, Cut { cutter: :circle, y: 16, size: 7 }),
+  )
+  tab = open_with(address, cuts)
+  expect is_tumbling(tab)
+  carve(tab, [extra])
+  expect not is_tumbling(tab)
+}
+
+test "a piece that's put back by Undo stops tumbling, and tumbles again at Redo" {
+  tab = open_with("/?round=own-patch", frame)
+  wait(200ms)
+  tab.click("Undo")
+  expect not is_tumbling(tab) and not is_lit(tab, 4, 0)
+  tab.click("Redo")
+  expect is_tumbling(tab) and is_lit(tab, 4, 0)
+}
