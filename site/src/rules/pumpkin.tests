@@ -62,6 +62,36 @@ fn frame_of(turn: Turn, radii: [Radius]) -> List<Cut> {
   })
 }
 
+fn expect_only_shell_tumbles(earlier: [Cut], later: [Cut]) {
+  (before, after) = (Shell(earlier), Shell(later))
+  pieces = Pumpkin(later).pieces_dropped_since(Pumpkin(earlier))
+  for grain in 0..grain_count by 13 {
+    is_drawn = pieces.any(piece => depth_inside(piece, place_of(grain)) > 0.0)
+    expect is_drawn == (before.is_held[grain] and after.has_dropped(grain))
+  }
+}
+
+test "what tumbles at a change is just the shell that was there, and is now cut off" (
+  turn: Turn,
+  radii: [Radius; 4],
+  one: Cut,
+  other: Cut,
+) {
+  frame = frame_of(turn, radii)
+  hole = Cut { cutter: one.cutter, size: 1 }
+  carvings = [
+    frame[..3] + [hole],
+    frame + [hole],
+    frame + [one],
+    frame + [other],
+    frame[1..] + [other],
+  ]
+  for index in 1..carvings.size {
+    expect_only_shell_tumbles(carvings[index - 1], carvings[index])
+    expect_only_shell_tumbles(carvings[index], carvings[index - 1])
+  }
+}
+
 // The grains of shell that stay, and have an opening beside them.
 fn shore_of(shell: Shell) -> List<Point> {
   List

@@ -1,5 +1,5 @@
 import test_tabs { BrowserTab, TestColor, open_tab, wait }
-import ../helpers { carve, color_at, is_lit }
+import ../helpers { carve, color_at, is_lit, is_orange }
 import ../rules/contest { rounds }
 import ../rules/cutters { Cut }
 
@@ -50,4 +50,21 @@ test "a piece that's put back by Undo stops tumbling, and tumbles again at Redo"
   expect not is_tumbling(tab) and not is_lit(tab, 4, 0)
   tab.click("Redo")
   expect is_tumbling(tab) and is_lit(tab, 4, 0)
+}
+
+test "a piece stops tumbling however it's put back" {
+  set_time_limit(120s)
+  tab = open_with("/?round=own-patch", frame)
+  for button in ["Remove", "Start over", "Round 1: Old Faithful"] {
+    wait(200ms)
+    expect is_orange(tab, 4, 0)
+    tab.click(button)
+    expect not is_tumbling(tab)
+    if tab.is_enabled("Undo") { tab.click("Undo") }
+  }
+}
+
+test "a piece that has a hole in it tumbles with its hole" {
+  tab = open_with("/?round=own-patch", [Cut { cutter: :circle }] + frame)
+  expect is_lit(tab, 0, 0) and is_orange(tab, 17, 0)
 }
