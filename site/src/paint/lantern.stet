@@ -3,6 +3,7 @@ import browser
 import random
 import ../rules/geometry { Outline, Point, middle_of, mix, oval }
 import ../rules/mesh { Sag }
+import ../rules/rubble { Piece }
 import ./drawing { Pen, bands, dot, fill, line, points, rings, stroke, trace }
 
 data Lobe { middle: Point, half_width: F64, outline: Outline }
@@ -122,11 +123,13 @@ fn paint_openings(pen: Pen, face: [Outline], age: F64) {
 }
 
 // A piece that was cut off so many seconds ago, and is tipping over as it falls.
-pub fn paint_falling(pen: Pen, piece: Outline, seconds: F64) {
-  middle = middle_of(piece)
+pub fn paint_falling(pen: Pen, piece: Piece, seconds: F64) {
+  middle = middle_of(piece[0])
   drop = Point { x: 14.0 * seconds, y: 300.0 * seconds * seconds }
   degrees = (110.0 * seconds).to_int_clamped()
-  outline = piece.map(point => point.minus(middle).turned(degrees).plus(middle).plus(drop))
-  fill(pen, [outline], skin(0.0, 45.0))
+  outlines = piece.map(
+    outline => outline.map(point => point.minus(middle).turned(degrees).plus(middle).plus(drop))
+  )
+  fill(pen, outlines, skin(0.0, 45.0))
   stroke(pen, "#f7b23b", 0.9)
 }

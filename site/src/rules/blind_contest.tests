@@ -2,7 +2,9 @@
 import ./geometry { Point, bounds, depth_inside }
 import ./judge { marks }
 import ./pumpkin { Pumpkin }
+import ./rubble { Rubble }
 import ./sheet { Sheet, square_count }
+import ./shell { Shell }
 
 test "there are 100, each with one portrait, and the later ones have more cuts" {
   expect blind_rounds.size == 100
@@ -42,7 +44,7 @@ test "some of the later ones are lopsided, and some need a piece to fall" {
       cut => round.champion.any(it => it.is_same_hole(cut.mirrored()))
     )
   )
-  falls = blind_rounds.map(round => not Pumpkin(round.champion).dropped_pieces.is_empty())
+  falls = blind_rounds.map(round => Rubble(Shell([]), Shell(round.champion)).is_in.has(true))
   expect lopsided.count(it => it) == 34 and lopsided.find(true) == 9
   expect falls.count(it => it) == 24 and falls.find(true) == 30
 }

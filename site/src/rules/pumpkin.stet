@@ -1,6 +1,6 @@
 // A carved pumpkin, with all of its days.
 import ./cutters { Cut }
-import ./geometry { Outline, middle_of }
+import ./geometry { Outline }
 import ./mesh { Day, Sag, age, last_day }
 import ./shell { Shell }
 import ./tracing
@@ -8,8 +8,8 @@ import ./tracing
 // Its outlines are those of the fresh shell. A day's sag says where they've got to.
 pub type Pumpkin {
   pub readonly openings: List<Outline>,
-  pub readonly dropped_pieces: List<Outline>,
   pub readonly sags: List<Sag>,
+  pub readonly shell: Shell,
 }
   claim @sags.size == last_day + 1
 
@@ -20,12 +20,8 @@ pub fn Pumpkin.new(cuts: [Cut]) -> Pumpkin {
   aged(Shell(cuts))
 }
 
-fn aged(shell: Shell) -> Pumpkin {
-  Pumpkin {
-    openings: tracing.openings(shell),
-    dropped_pieces: tracing.dropped_pieces(shell),
-    sags: age(shell),
-  }
+fn aged(take shell: Shell) -> Pumpkin {
+  Pumpkin { openings: tracing.openings(shell), sags: age(shell), shell }
 }
 
 // The openings that show on a day. The page draws these outlines, and the judge measures them.
@@ -39,12 +35,6 @@ pub fn Pumpkin.face_under(self, sag: Sag) -> List<Outline> {
 pub fn Pumpkin.sag_at(self, time: F64) -> Sag {
   day = time.floor().to_int_clamped(0, last_day)
   if day == last_day { @sags[day] } else { @sags[day].toward(@sags[day + 1], time - F64(day)) }
-}
-
-// A piece that's about where one had already dropped is taken to be the same one.
-pub fn Pumpkin.pieces_dropped_since(self, earlier: Pumpkin) -> List<Outline> {
-  gone = earlier.dropped_pieces.map(piece => middle_of(piece))
-  @dropped_pieces.filter(piece => gone.all(place => place.minus(middle_of(piece)).length() > 8.0))
 }
 
 // The same cuts give the same face on the same day, in whatever order they're made, and however

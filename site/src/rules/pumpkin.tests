@@ -1,6 +1,7 @@
 import ./cutters { CutSize, Cutter, Down, Turn }
 import ./geometry { Point, bounds, depth_inside }
 import ./grid { columns, grain_at, grain_count, place_of }
+import ./rubble { Rubble }
 import ./sheet { expect_recorded, summary_of }
 import ./shell { ring }
 
@@ -19,14 +20,6 @@ test "by the last day an eye has sunk, and is more shut" {
 test "on a whole day, the face that's drawn is the face that's judged" (cut: Cut, day: Day) {
   pumpkin = Pumpkin([cut])
   expect pumpkin.face_under(pumpkin.sag_at(F64(day))) == pumpkin.face_on(day)
-}
-
-test "a piece is newly dropped when it's cut free, and not when its hole is changed" {
-  (hanging, free) = (Pumpkin(ring[..3]), Pumpkin(ring))
-  widened = Pumpkin(ring[..3] + [ring[3].moved_to(17, 0)])
-  expect free.pieces_dropped_since(hanging) == free.dropped_pieces
-  expect free.dropped_pieces.size == 1 and widened.dropped_pieces.size == 1
-  expect widened.pieces_dropped_since(free).is_empty()
 }
 
 // One cut at (0, 10), and the same upside down above it, so that their tips point at each other.
@@ -52,44 +45,14 @@ test "it stays if the tips miss, or meet exactly, whether on a grain or between 
 }
 
 // How far a slot is from the middle of the piece that it cuts round. The furthest barely overlap.
-type Radius = Int where 26 <= it <= 34
+pub type Radius = Int where 26 <= it <= 34
 
 // Four long slots round a piece of shell, at any angle.
-fn frame_of(turn: Turn, radii: [Radius]) -> List<Cut> {
+pub fn frame_of(turn: Turn, radii: [Radius]) -> List<Cut> {
   List.filled_by(4, side => {
     slot = Cut { cutter: :slot, size: 9 }.turned_to(turn + 18 * side)
     slot.moved_near(Point { x: 0.0, y: F64(radii[side]) }.turned(slot.degrees()))
   })
-}
-
-fn expect_only_shell_tumbles(earlier: [Cut], later: [Cut]) {
-  (before, after) = (Shell(earlier), Shell(later))
-  pieces = Pumpkin(later).pieces_dropped_since(Pumpkin(earlier))
-  for grain in 0..grain_count by 13 {
-    is_drawn = pieces.any(piece => depth_inside(piece, place_of(grain)) > 0.0)
-    expect is_drawn == (before.is_held[grain] and after.has_dropped(grain))
-  }
-}
-
-test "what tumbles at a change is just the shell that was there, and is now cut off" (
-  turn: Turn,
-  radii: [Radius; 4],
-  one: Cut,
-  other: Cut,
-) {
-  frame = frame_of(turn, radii)
-  hole = Cut { cutter: one.cutter, size: 1 }
-  carvings = [
-    frame[..3] + [hole],
-    frame + [hole],
-    frame + [one],
-    frame + [other],
-    frame[1..] + [other],
-  ]
-  for index in 1..carvings.size {
-    expect_only_shell_tumbles(carvings[index - 1], carvings[index])
-    expect_only_shell_tumbles(carvings[index], carvings[index - 1])
-  }
 }
 
 // The grains of shell that stay, and have an opening beside them.
@@ -111,7 +74,7 @@ test "a cut in a fallen piece's hole, three grains clear of the shell, changes n
 ) {
   frame = frame_of(frame_turn, radii)
   (before, shore) = (Pumpkin(frame), shore_of(Shell(frame)))
-  expect not before.dropped_pieces.is_empty()
+  expect Rubble(Shell([]), before.shell).is_in.has(true)
 
   // The cut is made smaller until it fits, and is then tried as far out as it can go.
   var cut = Cut { cutter, turn, size }

@@ -8,24 +8,20 @@ pub fn openings(shell: Shell) -> List<Outline> {
   trace(shell.is_held.map(is_held => not is_held), shell.depths)
 }
 
-// The pieces that no cutter took, but that fell out.
-pub fn dropped_pieces(shell: Shell) -> List<Outline> {
-  trace(List.filled_by(grain_count, grain => shell.has_dropped(grain)), shell.depths)
-}
-
 // The steps to the grains above, right, below and left, which is clockwise.
 const steps = [-columns, 1, columns, -1]
 const up = 0
 
 // No region touches the grid's edge, so a walk round one never steps off the grid.
-spec fn is_clear_of_rim(is_inside: [Bool]) -> Bool {
+pub spec fn is_clear_of_rim(is_inside: [Bool]) -> Bool {
   is_inside.size == grain_count
     and every grain in 0..grain_count { not (is_inside[grain] and is_in_rim(grain)) }
 }
 
 // Every outline has a top, so that's where each is picked up.
-fn trace(is_inside: [Bool], depths: [Int]) -> List<Outline> {
+pub fn trace(is_inside: [Bool], depths: [Int]) -> List<Outline> {
   proved require is_clear_of_rim(is_inside) and depths.size == grain_count
+  claim every outline in result { not outline.is_empty() }
 
   var outlines = List<Outline>(), is_traced = List.filled(grain_count, false)
   for grain in columns..grain_count {

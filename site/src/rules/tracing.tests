@@ -1,5 +1,6 @@
 import ./cutters { Cut }
 import ./geometry { bounds, depth_inside }
+import ./rubble { Rubble }
 import ./shell { ring }
 
 expect openings(Shell([])).is_empty()
@@ -14,7 +15,7 @@ test "a circle's opening is round" {
 test "a ring leaves one opening, and drops the square inside it" {
   shell = Shell(ring)
   expect openings(shell).size == 1
-  [piece] = dropped_pieces(shell) else panic("one piece")
+  [[piece]] = Rubble(Shell([]), shell).pieces() else panic("one piece")
   (low, high) = bounds(piece)
   expect low.x.is_near(-11.1, 0.01) and high.y.is_near(11.1, 0.01)
 }

@@ -57,7 +57,7 @@ test "a piece stops tumbling however it's put back" {
   tab = open_with("/?round=own-patch", frame)
   for button in ["Remove", "Start over", "Round 1: Old Faithful"] {
     wait(200ms)
-    expect is_orange(tab, 4, 0)
+    expect is_orange(tab, 4, 15)
     tab.click(button)
     expect not is_tumbling(tab)
     if tab.is_enabled("Undo") { tab.click("Undo") }
@@ -67,4 +67,13 @@ test "a piece stops tumbling however it's put back" {
 test "a piece that has a hole in it tumbles with its hole" {
   tab = open_with("/?round=own-patch", [Cut { cutter: :circle }] + frame)
   expect is_lit(tab, 0, 0) and is_orange(tab, 17, 0)
+}
+
+test "a piece goes on falling when another is cut off" {
+  tab = open_with("/?round=own-patch", frame)
+  wait(200ms)
+
+  // The moon's tips reach the right-hand slot, so the shell between them falls.
+  carve(tab, [Cut { cutter: :moon, x: 42, turn: -18 }])
+  expect is_orange(tab, 4, 15) and is_orange(tab, 36, 0)
 }

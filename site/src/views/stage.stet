@@ -58,7 +58,11 @@ fn paint(canvas: HTMLCanvasElement) {
   }
 
   if calendar.shown_day == 0.0 { paint_tools(pen) }
-  for piece in debris.pieces { lantern.paint_falling(pen, piece, debris.seconds) }
+  for fall in debris.falls {
+    for piece in fall.pieces {
+      lantern.paint_falling(pen, piece, debris.seconds - fall.start)
+    }
+  }
 }
 
 fn paint_tools(pen: Pen) {
@@ -75,7 +79,7 @@ pub view Stage() {
       calendar.shown_day,
       @ghost,
       hints.shown,
-      debris.pieces,
+      debris.falls,
       debris.seconds
 
     await next_draw()
