@@ -1,5 +1,8 @@
 # Reviews
 
+Since these were written, the first review's bugs 1, 3 and 4 and the second's bugs 1, 2 and 3 have been
+fixed, except that a gap of under a grain and a half may still give way. The other findings are known limits.
+
 ## 2027-01-09, at commit 540b2d9
 
 I found four bugs. None loses a ribbon or a blind round's pumpkin, and the picture had no fault.

@@ -1,6 +1,7 @@
-import test_tabs { BrowserTab, css, open_blank_tab, open_tab, wait }
+import test_tabs { BrowserTab, css, open_tab, wait }
 import ../helpers {
-  carve, click_at, color_at, drag, expect_openings, is_lit, is_orange, point_to, slide_to, touch_at,
+  carve, click_at, color_at, drag, expect_openings, is_lit, is_orange, open_touch_screen, point_to,
+  slide_to, touch_at,
 }
 import ../rules/contest { rounds }
 import ../rules/geometry { Point }
@@ -8,12 +9,7 @@ import ../rules/shell { ring }
 
 with test_tabs
 
-fn open_touch_tab() -> BrowserTab {
-  tab = open_blank_tab()
-  tab.add_touch_screen()
-  tab.visit("/")
-  tab
-}
+fn open_touch_tab() -> BrowserTab { open_touch_screen("/", 1280, 800) }
 
 test "a click on bare shell stamps the chosen cutter there" {
   tab = open_tab("/")
