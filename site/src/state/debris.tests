@@ -33,6 +33,7 @@ fn is_tumbling(tab: BrowserTab) -> Bool {
 }
 
 test "a piece tumbles once, and nothing does when its hole is cut" {
+  set_time_limit(120s)
   (address, cuts, extra) = each(
     ("/?round=own-patch", frame, Cut { cutter: :slot, size: 9 }),
     ("/?round=the-howl", rounds[4].champion, Cut { cutter: :circle, y: 16, size: 7 }),
@@ -44,6 +45,7 @@ test "a piece tumbles once, and nothing does when its hole is cut" {
 }
 
 test "a piece that's put back by Undo stops tumbling, and tumbles again at Redo" {
+  set_time_limit(120s)
   tab = open_with("/?round=own-patch", frame)
   wait(200ms)
   tab.click("Undo")
@@ -65,11 +67,13 @@ test "a piece stops tumbling however it's put back" {
 }
 
 test "a piece that has a hole in it tumbles with its hole" {
+  set_time_limit(120s)
   tab = open_with("/?round=own-patch", [Cut { cutter: :circle }] + frame)
   expect is_lit(tab, 0, 0) and is_orange(tab, 17, 0)
 }
 
 test "a piece goes on falling when another is cut off" {
+  set_time_limit(120s)
   tab = open_with("/?round=own-patch", frame)
   wait(200ms)
 

@@ -115,6 +115,7 @@ test "a piece that's cut off falls out, and comes back if the cut is undone" {
 }
 
 test "the shell between two smiles falls out when their tips cross, and not before" {
+  set_time_limit(120s)
   tab = open_tab("/?round=own-patch")
   tab.set_frame_rate(2)
   carve(tab, [

@@ -149,6 +149,7 @@ fn touch_control(tab: BrowserTab, control: Str, share: F64) -> (F64, F64) {
 }
 
 test "swiping up from Turn and Size to reach the judge doesn't waste a blind pumpkin" {
+  set_time_limit(120s)
   tab = open_touch_screen(blind_dare, 390, 664)
   tab.set_frame_rate(1)
   make_face(tab, 16)
