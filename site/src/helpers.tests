@@ -2,6 +2,7 @@
 import test_tabs { BrowserTab, TestColor, css, open_blank_tab, open_tab, wait }
 import ./rules/cutters { Cut }
 import ./rules/progress { Progress }
+import ./testing/carvings { blind_dare, face_at }
 
 // The stage is 220 grains wide, and the pumpkin's middle is 110 across and 90 down.
 fn on_stage(tab: BrowserTab, x: Int, y: Int) -> (F64, F64) {
@@ -117,13 +118,6 @@ pub const red = (217, 70, 62)
 pub fn card_picture(tab: BrowserTab) -> List<(Int, Int, Int)> {
   [0, 28].flat_map(x => List.filled_by(32, step => color_on_card(tab, x, 3 * step - 47)))
 }
-
-pub fn face_at(smile: Int) -> List<Cut> {
-  [-28, 28].map(x => Cut { cutter: :triangle, x, y: -18 }) + [Cut { cutter: :smile, y: smile }]
-}
-
-// This is the face at 16.
-pub const blind_dare = "/?blind-dare=03001a16240500521624050636382405"
 
 // Carves the face with its smile at this height, or moves the smile there.
 pub fn make_face(tab: BrowserTab, smile: Int) {

@@ -1,11 +1,12 @@
 // The files that the browser really paints and downloads.
 import test_tabs { BrowserTab, css, open_tab, wait }
-import ../helpers { carve, click_at, face_at, is_orange, make_face, ribbon_shown }
+import ../helpers { carve, click_at, is_orange, make_face, ribbon_shown }
 import ../rules/contest { rounds }
 import ../rules/cutters { Cut }
 import ../rules/dare { code_for }
 import ../rules/geometry { Point, depth_inside }
 import ../rules/pumpkin { Pumpkin }
+import ../testing/carvings { face_at, twelve_circles }
 import ./bitmap { Bitmap }
 
 with test_tabs
@@ -114,16 +115,12 @@ fn is_lit_in(picture: Bitmap, third: Int, x: Int, y: Int) -> Bool {
   red > 250 and green > 170
 }
 
-// The largest dare, whose cuts leave little of the face.
-const riddled: List<Cut> =
-  List.filled_by(12, at => Cut { cutter: :circle, x: at % 4 * 26 - 39, y: at / 4 * 26 - 22 })
-
 test "the three faces are the game's for the first night, day 5 and day 10" {
   set_time_limit(120s)
   (address, cuts): (Text, List<Cut>) = each(
     ("/?round=the-charmer", rounds[2].champion),
     ("/?round=the-howl", rounds[4].champion),
-    ("/?dare={code_for(riddled)}", riddled + [Cut { cutter: :circle, y: 17 }]),
+    ("/?dare={code_for(twelve_circles)}", twelve_circles + [Cut { cutter: :circle, y: 17 }]),
   )
   picture = picture_of(address, cuts)
   for third, day in [0, 5, 10] {

@@ -1,5 +1,5 @@
 // contest.tests holds these rounds to the same standard as the eight.
-import ./geometry { Point, bounds, depth_inside }
+import ./geometry { bounds, depth_inside }
 import ./judge { marks }
 import ./pumpkin { Pumpkin }
 import ./rubble { Rubble }

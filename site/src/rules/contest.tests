@@ -1,8 +1,9 @@
+import ../testing/records { expect_recorded, summary_of }
 import ./blind_contest { blind_rounds }
 import ./geometry { Outline }
 import ./judge { Portrait, marks, score }
 import ./pumpkin { Pumpkin }
-import ./sheet { Sheet, expect_recorded, summary_of }
+import ./sheet { Sheet }
 
 fn score_of(round: Round, cuts: [Cut]) -> Int { score(marks(Pumpkin(cuts), round.portraits())) }
 

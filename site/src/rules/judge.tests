@@ -1,18 +1,18 @@
+import ../testing/carvings { rectangle }
 import ./cutters { Cut }
-import ./sheet { box }
 
 fn likeness_of(carved: [Outline], wanted: [Outline]) -> Percent {
   likeness(Sheet(carved), Sheet(wanted))
 }
 
-const eye = box(0.0, 0.0, 10.0, 10.0)
+const eye = rectangle(0.0, 0.0, 10.0, 10.0)
 
 expect likeness_of([eye], [eye]) == 100
 expect likeness_of([], [eye]) == 0
-expect likeness_of([box(5.0, 0.0, 10.0, 10.0)], [eye]) == 33
+expect likeness_of([rectangle(5.0, 0.0, 10.0, 10.0)], [eye]) == 33
 
 // Cutting everything away doesn't win.
-expect likeness_of([box(-20.0, -20.0, 50.0, 40.0)], [eye]) == 5
+expect likeness_of([rectangle(-20.0, -20.0, 50.0, 40.0)], [eye]) == 5
 
 test "each portrait is held against its own day" {
   pumpkin = Pumpkin([Cut { cutter: :slot, y: -20 }])

@@ -1,6 +1,6 @@
+import ../testing/carvings { ring }
 import ./cutters { Cut, CutSize, Cutter, Down }
 import ./geometry { depth_inside }
-import ./shell { ring }
 
 fn drop_at(sag: Sag, x: F64, y: F64) -> F64 { sag.moved(Point { x, y }).y - y }
 fn last_sag(cuts: [Cut]) -> Sag { age(Shell(cuts))[last_day] }

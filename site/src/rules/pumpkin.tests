@@ -1,9 +1,9 @@
-import ./cutters { CutSize, Cutter, Down, Turn }
+import ../testing/carvings { Radius, facing, frame_of, ring }
+import ../testing/records { expect_recorded, summary_of }
+import ./cutters { CutSize, Cutter, Turn }
 import ./geometry { Point, bounds, depth_inside }
 import ./grid { columns, grain_at, grain_count, place_of }
 import ./rubble { Rubble }
-import ./sheet { expect_recorded, summary_of }
-import ./shell { ring }
 
 test "the order of the cuts doesn't matter, and nor does cutting twice" (a: Cut, b: Cut, c: Cut) {
   expect Pumpkin([a, b, c]).face_on(7) == Pumpkin([c, a, b, a]).face_on(7)
@@ -22,11 +22,6 @@ test "on a whole day, the face that's drawn is the face that's judged" (cut: Cut
   expect pumpkin.face_under(pumpkin.sag_at(F64(day))) == pumpkin.face_on(day)
 }
 
-// One cut at (0, 10), and the same upside down above it, so that their tips point at each other.
-fn facing(cutter: Cutter, size: CutSize, upper: Down) -> List<Cut> {
-  [Cut { cutter, y: 10, size }, Cut { cutter, y: upper, turn: 36, size }]
-}
-
 test "the shell between two cuts falls out if their tips cross at both ends" {
   cuts = each(facing(:smile, 3, -12), facing(:moon, 2, -4), facing(:smile, 8, -26))
   [opening] = Pumpkin(cuts).openings else panic("there should be one opening")
@@ -42,17 +37,6 @@ test "it stays if the tips miss, or meet exactly, whether on a grain or between 
   ]
   cuts = each(facing(:smile, 3, -15), facing(:smile, 5, -18), unequal)
   expect Shell(cuts).is_held[grain_at(0, -3)] and Pumpkin(cuts).openings.size == 2
-}
-
-// How far a slot is from the middle of the piece that it cuts round. The furthest barely overlap.
-pub type Radius = Int where 26 <= it <= 34
-
-// Four long slots round a piece of shell, at any angle.
-pub fn frame_of(turn: Turn, radii: [Radius]) -> List<Cut> {
-  List.filled_by(4, side => {
-    slot = Cut { cutter: :slot, size: 9 }.turned_to(turn + 18 * side)
-    slot.moved_near(Point { x: 0.0, y: F64(radii[side]) }.turned(slot.degrees()))
-  })
 }
 
 // The grains of shell that stay, and have an opening beside them.

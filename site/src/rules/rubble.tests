@@ -1,8 +1,7 @@
+import ../testing/carvings { Radius, frame_of, ring }
 import ./cutters { Cut, Turn }
 import ./geometry { bounds }
 import ./grid { place_of }
-import ./pumpkin { Radius, frame_of }
-import ./shell { ring }
 
 test "a piece is newly dropped when it's cut free, and not when its hole is changed" {
   (hanging, free) = (Shell(ring[..3]), Shell(ring))

@@ -1,32 +1,10 @@
-import crc { crc32 }
+import ../testing/carvings { rectangle }
 import ./cutters { Cut }
 import ./geometry { depth_inside }
 import ./mesh { Day }
 import ./pumpkin { Pumpkin }
 
-pub fn box(x: F64, y: F64, width: F64, height: F64) -> Outline {
-  [
-    Point { x, y },
-    Point { x: x + width, y },
-    Point { x: x + width, y: y + height },
-    Point { x, y: y + height },
-  ]
-}
-
-// A face as the judge sees it, in a few words. Any square that changes changes the checksum.
-pub fn summary_of(face: [Outline]) -> Text {
-  squares = Sheet(face).is_open.map(is_open => if is_open { u8(1) } else { u8(0) })
-  "{face.size} open, {squares.count(it => it == 1)} squares, checksum {crc32(0, squares).hex(8)}"
-}
-
-// Compares lines with those of a file in recorded/, apart from its comments.
-pub fn expect_recorded(lines: [Text], file: Str) {
-  recorded = file.lines().filter(line => not line.starts_with("#"))
-  for index, line in lines { expect line == (recorded.get(index) else "") }
-  expect lines.size == recorded.size
-}
-
-expect Sheet([box(-3.0, 7.0, 10.0, 5.0)]).is_open.count(it => it) == 200
+expect Sheet([rectangle(-3.0, 7.0, 10.0, 5.0)]).is_open.count(it => it) == 200
 expect not Sheet([]).is_open.has(true)
 
 test "a square is shaded just if it's inside an opening" (cuts: [Cut; 4], day: Day) {

@@ -1,14 +1,7 @@
 import math { tau }
+import ../testing/carvings { ring }
 import ./face { face_edge }
 import ./grid { place_of }
-
-// Four slots round a square of shell, whose middle is at the origin.
-pub const ring: List<Cut> = [
-  Cut { cutter: :slot, y: -15 },
-  Cut { cutter: :slot, y: 15 },
-  Cut { cutter: :slot, x: -15, turn: 18 },
-  Cut { cutter: :slot, x: 15, turn: 18 },
-]
 
 // The shell that dares' portraits were first made from, which knows nothing of rings.
 pub fn by_grains_alone(cuts: [Cut]) -> Shell {

@@ -1,7 +1,7 @@
+import ../testing/carvings { ring }
 import ./cutters { Cut }
 import ./geometry { bounds, depth_inside }
 import ./rubble { Rubble }
-import ./shell { ring }
 
 expect openings(Shell([])).is_empty()
 

@@ -1,12 +1,12 @@
 // Until a blind round ends, the page doesn't show how cuts that haven't been entered would sag.
 import test_tabs { BrowserTab, css, wait }
-import ../helpers { age_shown, blind_dare, blue, card_picture, carve, face_at, marks_shown }
 import ../helpers {
-  call_the_judge, click_at, enter_faces, expect_shelf, make_face, open_blind, ribbon_shown,
+  age_shown, blue, call_the_judge, card_picture, carve, click_at, enter_faces, expect_shelf,
+  make_face, marks_shown, open_blind, ribbon_shown,
 }
-import ../rules/cutters { Cut }
 import ../rules/dare { code_for }
 import ../rules/mesh { day_name }
+import ../testing/carvings { blind_dare, face_at, face_dare, twelve_circles }
 
 with test_tabs
 
@@ -103,7 +103,7 @@ test "the mark is hidden until the verdict, and nothing withdraws the pumpkin" {
 
 test "a blind dare and the same dare unticked keep their progress apart" {
   set_time_limit(120s)
-  tab = open_blind(blind_dare.replace("blind-", ""))
+  tab = open_blind(face_dare)
   carve(tab, face_at(16))
   expect marks_shown(tab) == ["100% alike"] and call_the_judge(tab) == "Blue ribbon"
   for address in [blind_dare, "/?round=blind-1"] {
@@ -133,9 +133,8 @@ test "the page is the same for the right cuts as for wrong ones, before and afte
 
 test "the largest blind dare takes thirteen cuts, and keeps them on its shelf" {
   set_time_limit(120s)
-  cuts = List.filled_by(12, at => Cut { cutter: :circle, x: at % 4 * 26 - 39, y: at / 4 * 26 - 22 })
-  tab = open_blind("/?blind-dare={code_for(cuts)}")
-  carve(tab, cuts + [cuts[0]])
+  tab = open_blind("/?blind-dare={code_for(twelve_circles)}")
+  carve(tab, twelve_circles + [twelve_circles[0]])
   expect call_the_judge(tab) == "Blue ribbon"
   tab.reload()
   for button in ["Start over", "Pumpkin 1: 100%"] { tab.click(button) }

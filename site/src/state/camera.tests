@@ -1,8 +1,8 @@
 // When a picture can be saved, what it's of, and that saving it changes nothing.
-import test_tabs { BrowserTab, css, open_tab, wait }
-import ../helpers { carve, click_at, enter_faces, face_at, make_face, open_blind, point_to }
-import ../helpers { blind_dare, saved_progress }
+import test_tabs { BrowserTab, open_tab, wait }
+import ../helpers { carve, click_at, enter_faces, make_face, open_blind, point_to, saved_progress }
 import ../rules/contest { rounds }
+import ../testing/carvings { blind_dare, face_at, face_dare }
 
 // Nothing is painted here. The files themselves are read in paint/triptych.tests.
 type FakeCamera {}
@@ -36,10 +36,8 @@ test "the button is disabled while there are no cuts" {
 
 test "a caption names one's own patch with no mark, and a dare with its mark" {
   set_time_limit(120s)
-  (address, caption) = each(
-    ("/?round=own-patch", "Your Own Patch | "),
-    ("/?dare=03001a16240500521624050636382405", "A Friend's Dare | Day 10: 100%"),
-  )
+  (address, caption) =
+    each(("/?round=own-patch", "Your Own Patch | "), (face_dare, "A Friend's Dare | Day 10: 100%"))
   tab = open_tab(address)
   carve(tab, face_at(16))
   expect saved_caption(tab) == caption

@@ -2,16 +2,12 @@ import test_tabs { BrowserTab, TestColor, open_tab, wait }
 import ../helpers { carve, color_at, is_lit, is_orange }
 import ../rules/contest { rounds }
 import ../rules/cutters { Cut }
+import ../testing/carvings { frame_of }
 
 with test_tabs
 
 // These leave a square of shell, which reaches 22 grains from the middle.
-const frame: List<Cut> = [
-  Cut { cutter: :slot, y: -28, size: 9 },
-  Cut { cutter: :slot, y: 28, size: 9 },
-  Cut { cutter: :slot, x: -28, turn: 18, size: 9 },
-  Cut { cutter: :slot, x: 28, turn: 18, size: 9 },
-]
+const frame: List<Cut> = frame_of(0, [28; 4])
 
 fn open_with(address: Str, cuts: [Cut]) -> BrowserTab {
   tab = open_tab(address)

@@ -1,10 +1,11 @@
 // No reload and no other tab gives a sixth pumpkin, or loses one that was entered.
 import test_tabs { BrowserTab, css, wait }
 import ../helpers { call_the_judge, enter_faces, expect_shelf, make_face, open_blind, ribbon_shown }
+import ../testing/carvings { face_code }
 
 with test_tabs
 
-const shelf_key = "shelf/blind-dare-03001a16240500521624050636382405"
+const shelf_key = "shelf/blind-dare-{face_code}"
 
 // A tab can't be put to sleep, so the sleeper has a browser of its own. This gives it all that the
 // other has saved, without its hearing.

@@ -1,9 +1,9 @@
 import test_tabs { css, open_tab }
 import ../helpers { call_the_judge, carve, color_on_card, expect_openings, gold, marks_shown }
-import ../helpers { blind_dare, face_at }
 import ../rules/cutters { Cut }
 import ../rules/pumpkin { Pumpkin }
 import ../state/commands
+import ../testing/carvings { blind_dare, face_at, face_dare }
 
 with test_tabs
 
@@ -72,7 +72,7 @@ test "Blind is off at first, and ticking it makes a blind dare's link" {
   tab = open_tab("/?round=own-patch")
   expect not tab.is_checked("Blind")
   carve(tab, face_at(16))
-  expect tab.value("The dare's link").ends_with("/?dare=03001a16240500521624050636382405")
+  expect tab.value("The dare's link").ends_with(face_dare)
   tab.click("Blind")
   tab.click("Copy the dare")
   link = tab.value("The dare's link")

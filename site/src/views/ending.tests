@@ -1,9 +1,10 @@
 import test_tabs { BrowserTab, css, wait }
 import ../helpers {
-  blind_dare, call_the_judge, card_caption, carve, enter_faces, expect_shelf, make_face, open_blind,
+  call_the_judge, card_caption, carve, enter_faces, expect_shelf, make_face, open_blind,
   ribbon_shown,
 }
 import ../rules/blind_contest { blind_rounds }
+import ../testing/carvings { blind_dare }
 
 with test_tabs
 

@@ -1,7 +1,6 @@
 import test_tabs { BrowserTab, css, wait }
-import ../helpers {
-  blind_dare, card_caption, card_picture, carve, enter_faces, face_at, make_face, open_blind, red,
-}
+import ../helpers { card_caption, card_picture, carve, enter_faces, make_face, open_blind, red }
+import ../testing/carvings { face_at, face_dare }
 
 with test_tabs
 
@@ -9,7 +8,7 @@ fn smile_place(tab: BrowserTab) -> Text? { tab.attribute("Cut 3: smile", "title"
 
 test "the card keeps the pumpkin that was entered while the carving goes on" {
   set_time_limit(120s)
-  ordinary = open_blind(blind_dare.replace("blind-", ""))
+  ordinary = open_blind(face_dare)
   carve(ordinary, face_at(20))
   at_20 = card_picture(ordinary)
   expect at_20.has(red)

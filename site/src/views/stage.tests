@@ -5,7 +5,7 @@ import ../helpers {
 }
 import ../rules/contest { rounds }
 import ../rules/geometry { Point }
-import ../rules/shell { ring }
+import ../testing/carvings { ring }
 
 with test_tabs
 

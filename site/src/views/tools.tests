@@ -1,10 +1,11 @@
 import random
 import test_tabs { BrowserTab, css, open_tab }
 import ../helpers {
-  blind_dare, call_the_judge, click_at, drag, expect_openings, expect_shelf, is_lit, make_face,
-  marks_shown, open_touch_screen, point_to, saved_progress, scrolled,
+  call_the_judge, click_at, drag, expect_openings, expect_shelf, is_lit, make_face, marks_shown,
+  open_touch_screen, point_to, saved_progress, scrolled,
 }
 import ../rules/contest { rounds }
+import ../testing/carvings { blind_dare }
 
 with test_tabs
 

@@ -1,4 +1,4 @@
-import test_tabs { BrowserTab, css, open_tab, wait }
+import test_tabs { css, open_tab, wait }
 import ../helpers { age_shown, call_the_judge, carve, click_at, drag, marks_shown, saved_progress }
 import ../rules/contest { rounds }
 
