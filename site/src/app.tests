@@ -1,8 +1,10 @@
 import test_tabs { css, open_tab, wait }
-import ./helpers { carve, click_at, is_lit }
 import ./rules/cutters { Cut }
 import ./rules/geometry { Point }
 import ./rules/pumpkin { Pumpkin }
+import ./testing/pixels { is_lit }
+import ./testing/playing { carve }
+import ./testing/pointer { click_at }
 
 with test_tabs
 

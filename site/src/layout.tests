@@ -1,7 +1,9 @@
 // What can be seen and reached in a window of any size, from 568 by 280 up.
 import test_tabs { BoundingBox, BrowserTab, css, open_tab, wait }
-import ./helpers { call_the_judge, carve, open_touch_screen, scrolled, touch_at }
 import ./rules/blind_contest { blind_rounds }
+import ./testing/playing { call_the_judge, carve }
+import ./testing/pointer { touch_at }
+import ./testing/tabs { open_touch_screen, scrolled }
 
 with test_tabs
 

@@ -1,13 +1,15 @@
 // The files that the browser really paints and downloads.
 import test_tabs { BrowserTab, css, open_tab, wait }
-import ../helpers { carve, click_at, is_orange, make_face, ribbon_shown }
 import ../rules/contest { rounds }
 import ../rules/cutters { Cut }
 import ../rules/dare { code_for }
 import ../rules/geometry { Point, depth_inside }
 import ../rules/pumpkin { Pumpkin }
+import ../testing/bitmap { Bitmap }
 import ../testing/carvings { face_at, twelve_circles }
-import ./bitmap { Bitmap }
+import ../testing/pixels { is_orange }
+import ../testing/playing { carve, make_face, ribbon_shown }
+import ../testing/pointer { click_at }
 
 with test_tabs
 

@@ -1,12 +1,13 @@
 // Until a blind round ends, the page doesn't show how cuts that haven't been entered would sag.
 import test_tabs { BrowserTab, css, wait }
-import ../helpers {
-  age_shown, blue, call_the_judge, card_picture, carve, click_at, enter_faces, expect_shelf,
-  make_face, marks_shown, open_blind, ribbon_shown,
-}
 import ../rules/dare { code_for }
 import ../rules/mesh { day_name }
+import ../testing/blind_play { enter_faces, expect_shelf }
 import ../testing/carvings { blind_dare, face_at, face_dare, twelve_circles }
+import ../testing/pixels { age_shown, blue, card_picture }
+import ../testing/playing { call_the_judge, carve, make_face, marks_shown, ribbon_shown }
+import ../testing/pointer { click_at }
+import ../testing/tabs { open_quick_tab }
 
 with test_tabs
 
@@ -20,7 +21,7 @@ fn are_days_open(tab: BrowserTab) -> Bool {
 
 test "the right cuts get no mark, no hint and no later day until they're entered" {
   set_time_limit(120s)
-  tab = open_blind()
+  tab = open_quick_tab(blind_dare)
   (portrait_alone, first_night) = (card_picture(tab), age_shown(tab))
   expect portrait_alone.has(blue) and not are_days_open(tab)
   carve(tab, face_at(16))
@@ -37,7 +38,7 @@ test "the right cuts get no mark, no hint and no later day until they're entered
 }
 
 test "an ordinary round's day and hint don't carry over to a blind one" {
-  tab = open_blind()
+  tab = open_quick_tab(blind_dare)
   first_night = age_shown(tab)
   tab.click("Round 1: Old Faithful")
   tab.click("Hint")
@@ -51,7 +52,7 @@ test "an ordinary round's day and hint don't carry over to a blind one" {
 
 test "the days open for the cuts that were entered, in any order, and the judge for any others" {
   set_time_limit(120s)
-  tab = open_blind()
+  tab = open_quick_tab(blind_dare)
   expect tab.is_disabled("Call the judge")
   expect enter_faces(tab, [20]) == ["55% No ribbon this time"]
   expect_shelf(tab, ["55%"], 4)
@@ -76,7 +77,7 @@ test "the days open for the cuts that were entered, in any order, and the judge 
 
 test "the mark is hidden until the verdict, and nothing withdraws the pumpkin" {
   set_time_limit(120s)
-  tab = open_blind()
+  tab = open_quick_tab(blind_dare)
   make_face(tab, 19)
   tab.click("Call the judge")
   wait(1s)
@@ -90,7 +91,7 @@ test "the mark is hidden until the verdict, and nothing withdraws the pumpkin" {
       tab.click("Round 1: Old Faithful")
       tab.back()
     }
-    "another tab" => open_blind().click("Make cut 4")
+    "another tab" => open_quick_tab(blind_dare).click("Make cut 4")
     button => tab.click(button)
   }
 
@@ -103,7 +104,7 @@ test "the mark is hidden until the verdict, and nothing withdraws the pumpkin" {
 
 test "a blind dare and the same dare unticked keep their progress apart" {
   set_time_limit(120s)
-  tab = open_blind(face_dare)
+  tab = open_quick_tab(face_dare)
   carve(tab, face_at(16))
   expect marks_shown(tab) == ["100% alike"] and call_the_judge(tab) == "Blue ribbon"
   for address in [blind_dare, "/?round=blind-1"] {
@@ -121,7 +122,7 @@ fn all_shown(tab: BrowserTab) -> (Text, Text?, Int, List<(Int, Int, Int)>) {
 
 test "the page is the same for the right cuts as for wrong ones, before and after a pumpkin" {
   set_time_limit(120s)
-  tab = open_blind()
+  tab = open_quick_tab(blind_dare)
   for smiles in [List<Int>(), [19]] {
     _ = enter_faces(tab, smiles)
     make_face(tab, 36)
@@ -133,7 +134,7 @@ test "the page is the same for the right cuts as for wrong ones, before and afte
 
 test "the largest blind dare takes thirteen cuts, and keeps them on its shelf" {
   set_time_limit(120s)
-  tab = open_blind("/?blind-dare={code_for(twelve_circles)}")
+  tab = open_quick_tab("/?blind-dare={code_for(twelve_circles)}")
   carve(tab, twelve_circles + [twelve_circles[0]])
   expect call_the_judge(tab) == "Blue ribbon"
   tab.reload()

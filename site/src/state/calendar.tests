@@ -1,8 +1,10 @@
 // Only a fresh pumpkin is cut, so a change to the cuts goes back to the first night.
 import test_tabs { BrowserTab, css, open_tab, wait }
-import ../helpers { age_shown, click_at, let_it_sag, marks_shown, point_to, saved_progress }
 import ../rules/contest { rounds }
 import ../rules/cutters { Cut }
+import ../testing/pixels { age_shown }
+import ../testing/playing { let_it_sag, marks_shown, saved_progress }
+import ../testing/pointer { click_at, point_to, press_at }
 import ./commands { Command }
 
 with test_tabs
@@ -103,8 +105,7 @@ test "so does the pointer, if the day is changed under it" {
   // The picture is still gliding back to the first night when the smile is stamped.
   let_it_sag(tab)
   tab.click("Smile")
-  point_to(tab, 0, 30)
-  tab.pointer_down()
+  press_at(tab, 0, 30)
   expect tab.is_visible("Cuts: 3 of 4") and age_shown(tab) == first_night
 
   // A second finger can move the slider during a drag.

@@ -1,8 +1,11 @@
 // When a picture can be saved, what it's of, and that saving it changes nothing.
 import test_tabs { BrowserTab, open_tab, wait }
-import ../helpers { carve, click_at, enter_faces, make_face, open_blind, point_to, saved_progress }
 import ../rules/contest { rounds }
+import ../testing/blind_play { enter_faces }
 import ../testing/carvings { blind_dare, face_at, face_dare }
+import ../testing/playing { carve, make_face, saved_progress }
+import ../testing/pointer { click_at, point_to, press_at }
+import ../testing/tabs { open_quick_tab }
 
 // Nothing is painted here. The files themselves are read in paint/triptych.tests.
 type FakeCamera {}
@@ -70,7 +73,7 @@ test "the page says so if the browser can't make the picture, and can try again"
 }
 
 test "a blind round has no picture of cuts that haven't been entered" {
-  tab = open_blind(each(blind_dare, "/?round=blind-7"))
+  tab = open_quick_tab(each(blind_dare, "/?round=blind-7"))
   tab.click("Make cut 1")
   expect tab.is_disabled(button)
   expect tab.attribute(button, "title") == "In a blind round, a picture waits for the judge's mark."
@@ -78,7 +81,7 @@ test "a blind round has no picture of cuts that haven't been entered" {
 
 test "a blind round's picture waits for the verdict, even one that ends the round" {
   set_time_limit(120s)
-  tab = open_blind()
+  tab = open_quick_tab(blind_dare)
   for (smile, mark) in [(20, 55), (16, 100)] {
     make_face(tab, smile)
     expect tab.is_disabled(button)
@@ -96,7 +99,7 @@ test "a blind round's picture waits for the verdict, even one that ends the roun
 
 test "a blind round's picture has its own cuts' mark, and not the card's or the best" {
   set_time_limit(120s)
-  tab = open_blind()
+  tab = open_quick_tab(blind_dare)
   _ = enter_faces(tab, [20, 19])
   tab.click("Undo")
   expect saved_caption(tab) == "A Friend's Blind Dare | Day 10: 55%"
@@ -104,8 +107,7 @@ test "a blind round's picture has its own cuts' mark, and not the card's or the 
 
 test "a picture in the middle of a drag is of the cuts as they stand, and the drag goes on" {
   tab = open_tab("/")
-  point_to(tab, 0, 20)
-  tab.pointer_down()
+  press_at(tab, 0, 20)
   tab.press_in(button, "enter")
   expect Camera.save.calls.map(call => call.args.cuts) == [face_at(20)]
   point_to(tab, 0, 16)

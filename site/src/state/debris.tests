@@ -1,8 +1,9 @@
 import test_tabs { BrowserTab, TestColor, open_tab, wait }
-import ../helpers { carve, color_at, is_lit, is_orange }
 import ../rules/contest { rounds }
 import ../rules/cutters { Cut }
 import ../testing/carvings { frame_of }
+import ../testing/pixels { color_at, is_lit, is_orange }
+import ../testing/playing { carve }
 
 with test_tabs
 

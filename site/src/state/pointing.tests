@@ -1,17 +1,13 @@
 // What the keys do to a drag.
 import random
 import test_tabs { BrowserTab, open_tab, wait }
-import ../helpers { age_shown, click_at, marks_shown, point_to, saved_progress }
 import ../rules/contest { own_patch, rounds }
 import ../rules/cutters { Cut }
-import ./workshop { expect_cuts }
+import ../testing/pixels { age_shown }
+import ../testing/playing { expect_cuts, marks_shown, saved_progress }
+import ../testing/pointer { click_at, point_to, press_at }
 
 with test_tabs
-
-fn press_at(tab: BrowserTab, x: Int, y: Int) {
-  point_to(tab, x, y)
-  tab.pointer_down()
-}
 
 test "a cut that's turned and sized in a drag follows the pointer, and is one step to undo" {
   tab = open_tab("/")

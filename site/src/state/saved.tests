@@ -1,6 +1,7 @@
 // What's kept between visits.
 import test_tabs { BrowserTab, css, open_blank_tab, open_tab, wait }
-import ../helpers { call_the_judge, click_at, drag, expect_openings, marks_shown }
+import ../testing/playing { call_the_judge, expect_openings, marks_shown }
+import ../testing/pointer { click_at, drag }
 
 with test_tabs
 

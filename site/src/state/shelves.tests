@@ -1,7 +1,9 @@
 // No reload and no other tab gives a sixth pumpkin, or loses one that was entered.
 import test_tabs { BrowserTab, css, wait }
-import ../helpers { call_the_judge, enter_faces, expect_shelf, make_face, open_blind, ribbon_shown }
-import ../testing/carvings { face_code }
+import ../testing/blind_play { enter_faces, expect_shelf }
+import ../testing/carvings { blind_dare, face_code }
+import ../testing/playing { call_the_judge, make_face, ribbon_shown }
+import ../testing/tabs { open_quick_tab }
 
 with test_tabs
 
@@ -17,7 +19,7 @@ fn save_unheard(from: BrowserTab, sleeper: BrowserTab) {
 
 test "a tab that missed the fifth pumpkin can't enter a sixth" {
   set_time_limit(120s)
-  (first, second) = (open_blind(), open_blind(browser: "sleeper"))
+  (first, second) = (open_quick_tab(blind_dare), open_quick_tab(blind_dare, browser: "sleeper"))
   _ = enter_faces(first, [24, 22, 21, 20])
   save_unheard(first, second)
   second.reload()
@@ -43,7 +45,7 @@ test "a tab that missed the fifth pumpkin can't enter a sixth" {
 
 test "a tab that missed a change to the cuts doesn't use a pumpkin on cuts that it never showed" {
   set_time_limit(120s)
-  (first, second) = (open_blind(), open_blind(browser: "sleeper"))
+  (first, second) = (open_quick_tab(blind_dare), open_quick_tab(blind_dare, browser: "sleeper"))
   make_face(first, 19)
   make_face(second, 16)
   save_unheard(first, second)
@@ -54,7 +56,7 @@ test "a tab that missed a change to the cuts doesn't use a pumpkin on cuts that 
 
 test "two tabs that call the judge at the same time share the five pumpkins" {
   set_time_limit(120s)
-  (first, second) = (open_blind(), open_blind())
+  (first, second) = (open_quick_tab(blind_dare), open_quick_tab(blind_dare))
   make_face(first, 20)
   first.click("Call the judge")
   expect_shelf(second, ["55%"], 4)
@@ -68,7 +70,7 @@ test "two tabs that call the judge at the same time share the five pumpkins" {
 }
 
 test "a pumpkin that can't be saved isn't entered, and shows nothing" {
-  tab = open_blind()
+  tab = open_quick_tab(blind_dare)
   make_face(tab, 19)
   tab.set_storage_full(true)
   tab.click("Call the judge")
@@ -81,7 +83,7 @@ test "a pumpkin that can't be saved isn't entered, and shows nothing" {
 }
 
 test "a save of other progress never loses a pumpkin, and a shelf that goes shuts the days" {
-  tab = open_blind()
+  tab = open_quick_tab(blind_dare)
   _ = enter_faces(tab, [19])
   cuts = tab.stored(:local, "progress")
   tab.store(:local, "progress", `{"carvings": {}, "bests": {}}`)
@@ -96,7 +98,7 @@ test "a save of other progress never loses a pumpkin, and a shelf that goes shut
 test "a shelf that can't be read is set aside, and not erased" {
   damaged =
     each("[1, 2]", `{"entries": [{"cuts": [], "mark": 101}], "on_card": 0}`, `{"on_card": 3}`)
-  tab = open_blind()
+  tab = open_quick_tab(blind_dare)
   tab.store(:local, shelf_key, damaged)
   tab.click("Make cut 1")
   tab.click("Call the judge")

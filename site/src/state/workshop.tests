@@ -1,7 +1,7 @@
 import random
 import test_tabs { BrowserTab, open_tab }
-import ../helpers { expect_openings, point_to }
-import ../rules/dare { code_for }
+import ../testing/playing { expect_cuts, expect_openings }
+import ../testing/pointer { point_to, press_at }
 
 with test_tabs
 
@@ -86,14 +86,6 @@ fn change_cut(tab: BrowserTab, edit model: Model, step: Step, index: Int) {
   model.change_to(after)
 }
 
-// A dare's link gives the cuts exactly.
-pub fn expect_cuts(tab: BrowserTab, cuts: [Cut]) {
-  expect tab.is_visible("Cuts: {cuts.size} of 12")
-  if not cuts.is_empty() {
-    expect tab.value("The dare's link").ends_with("={code_for(cuts)}")
-  }
-}
-
 test "the tools agree with a plain list of cuts, and another tab sees every change at once" {
   set_time_limit(120s)
   var dice = random.new(each(1, 2, 3)), model = Model {}
@@ -115,8 +107,7 @@ test "the tools agree with a plain list of cuts, and another tab sees every chan
 test "going Back in the middle of a drag carries nothing into the other round" {
   tab = open_tab("/?round=forty-winks")
   tab.click("Round 1: Old Faithful")
-  point_to(tab, 0, 16)
-  tab.pointer_down()
+  press_at(tab, 0, 16)
   expect_openings(tab, 3)
   tab.back()
   point_to(tab, 10, 30)

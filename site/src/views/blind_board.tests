@@ -1,6 +1,8 @@
 import test_tabs { css, open_tab, wait }
-import ../helpers { carve, expect_shelf, open_blind }
 import ../rules/blind_contest { blind_rounds }
+import ../testing/blind_play { expect_shelf }
+import ../testing/playing { carve }
+import ../testing/tabs { open_quick_tab }
 
 with test_tabs
 
@@ -26,7 +28,7 @@ test "any other number gets a warning, and opens round 1" {
 
 test "the board shows a pumpkin as used at once, and its ribbon after the verdict" {
   set_time_limit(120s)
-  tab = open_blind("/?round=blind-2")
+  tab = open_quick_tab("/?round=blind-2")
   carve(tab, blind_rounds[1].champion)
   for button in ["Call the judge", "Blind rounds"] { tab.click(button) }
   expect tab.is_visible("Blind round 2, 1 pumpkin used") and tab.count(css(".won")) == 0

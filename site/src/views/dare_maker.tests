@@ -1,9 +1,10 @@
 import test_tabs { css, open_tab }
-import ../helpers { call_the_judge, carve, color_on_card, expect_openings, gold, marks_shown }
 import ../rules/cutters { Cut }
 import ../rules/pumpkin { Pumpkin }
 import ../state/commands
 import ../testing/carvings { blind_dare, face_at, face_dare }
+import ../testing/pixels { color_on_card, gold }
+import ../testing/playing { call_the_judge, carve, expect_openings, marks_shown }
 
 with test_tabs
 

@@ -1,8 +1,10 @@
 import test_tabs { css, open_tab, wait }
-import ../helpers { blue, carve, click_at, color_on_card, drag, gold, marks_shown, red }
 import ../rules/contest { rounds }
 import ../rules/cutters { Cut }
 import ../rules/pumpkin { Pumpkin }
+import ../testing/pixels { blue, color_on_card, gold, red }
+import ../testing/playing { carve, marks_shown }
+import ../testing/pointer { click_at, drag }
 
 with test_tabs
 

@@ -1,10 +1,9 @@
 import test_tabs { BrowserTab, css, wait }
-import ../helpers {
-  call_the_judge, card_caption, carve, enter_faces, expect_shelf, make_face, open_blind,
-  ribbon_shown,
-}
 import ../rules/blind_contest { blind_rounds }
+import ../testing/blind_play { card_caption, enter_faces, expect_shelf }
 import ../testing/carvings { blind_dare }
+import ../testing/playing { call_the_judge, carve, make_face, ribbon_shown }
+import ../testing/tabs { open_quick_tab }
 
 with test_tabs
 
@@ -17,7 +16,7 @@ fn home(tab: BrowserTab) -> Text {
 
 test "a blue ribbon ends a dare, whose result has the marks and the link" {
   set_time_limit(120s)
-  tab = open_blind()
+  tab = open_quick_tab(blind_dare)
   expect enter_faces(tab, [20, 19, 17])
     == ["55% No ribbon this time", "64% Yellow ribbon", "85% Red ribbon"]
 
@@ -39,14 +38,14 @@ test "a blue ribbon ends a dare, whose result has the marks and the link" {
   result = tab.value("Your result")
   expect tab.copied() == result
   expect result == "Carve for Next Week, blind dare: 55% 64% 85% 100% {home(tab)}{blind_dare}"
-  friend = open_blind(browser: "friend")
+  friend = open_quick_tab(blind_dare, browser: "friend")
   expect_shelf(friend, [], 5)
   expect friend.is_visible("Cuts: 0 of 4")
 }
 
 test "after the fifth pumpkin the hints, days and overlay work, but the ribbon stays" {
   set_time_limit(120s)
-  tab = open_blind()
+  tab = open_quick_tab(blind_dare)
   _ = enter_faces(tab, [24, 22, 18, 20])
   expect tab.is_disabled("Hint")
   expect enter_faces(tab, [21]) == ["48% No ribbon this time"]
@@ -90,7 +89,7 @@ fn lose_and_follow_hints(tab: BrowserTab, number: Int) {
 
 test "a numbered round that has ended has a result, and offers the lowest that hasn't" {
   set_time_limit(180s)
-  tab = open_blind()
+  tab = open_quick_tab(blind_dare)
   site = home(tab)
   for before, number in [1, 100] {
     tab.visit("/?round=blind-{number}")
@@ -112,7 +111,7 @@ const won_at_once =
 
 test "the verdict offers the next round too, and nothing is offered once all have ended" {
   set_time_limit(120s)
-  tab = open_blind("/?round=blind-3")
+  tab = open_quick_tab("/?round=blind-3")
   for number in 1..=100 {
     if number is not 3 | 42 {
       tab.store(:local, "shelf/blind-{number}", won_at_once, is_heard: false)

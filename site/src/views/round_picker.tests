@@ -1,5 +1,6 @@
 import test_tabs { css, open_blank_tab, open_tab }
-import ../helpers { click_at, expect_openings, marks_shown }
+import ../testing/playing { expect_openings, marks_shown }
+import ../testing/pointer { click_at }
 
 with test_tabs
 

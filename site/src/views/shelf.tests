@@ -1,6 +1,9 @@
 import test_tabs { BrowserTab, css, wait }
-import ../helpers { card_caption, card_picture, carve, enter_faces, make_face, open_blind, red }
-import ../testing/carvings { face_at, face_dare }
+import ../testing/blind_play { card_caption, enter_faces }
+import ../testing/carvings { blind_dare, face_at, face_dare }
+import ../testing/pixels { card_picture, red }
+import ../testing/playing { carve, make_face }
+import ../testing/tabs { open_quick_tab }
 
 with test_tabs
 
@@ -8,12 +11,12 @@ fn smile_place(tab: BrowserTab) -> Text? { tab.attribute("Cut 3: smile", "title"
 
 test "the card keeps the pumpkin that was entered while the carving goes on" {
   set_time_limit(120s)
-  ordinary = open_blind(face_dare)
+  ordinary = open_quick_tab(face_dare)
   carve(ordinary, face_at(20))
   at_20 = card_picture(ordinary)
   expect at_20.has(red)
 
-  tab = open_blind()
+  tab = open_quick_tab(blind_dare)
   _ = enter_faces(tab, [20])
   expect card_caption(tab) == "Pumpkin 1: 55% alike" and card_picture(tab) == at_20
   make_face(tab, 19)
@@ -29,7 +32,7 @@ test "the card keeps the pumpkin that was entered while the carving goes on" {
 
 test "choosing a pumpkin puts it on the card, and takes its cuts as one step to undo" {
   set_time_limit(120s)
-  tab = open_blind()
+  tab = open_quick_tab(blind_dare)
   _ = enter_faces(tab, [24])
   first_picture = card_picture(tab)
   expect enter_faces(tab, [22, 18]) == ["43% No ribbon this time", "73% Yellow ribbon"]
@@ -47,7 +50,7 @@ test "choosing a pumpkin puts it on the card, and takes its cuts as one step to 
 
 test "on a phone, the portrait, the pumpkin, Turn and Size share a screen" {
   set_time_limit(120s)
-  tab = open_blind()
+  tab = open_quick_tab(blind_dare)
   tab.resize(390, 800)
   for smiles in [List<Int>(), [20], [16]] {
     _ = enter_faces(tab, smiles)

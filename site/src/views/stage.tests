@@ -1,11 +1,11 @@
 import test_tabs { BrowserTab, css, open_tab, wait }
-import ../helpers {
-  carve, click_at, color_at, drag, expect_openings, is_lit, is_orange, open_touch_screen, point_to,
-  slide_to, touch_at,
-}
 import ../rules/contest { rounds }
 import ../rules/geometry { Point }
 import ../testing/carvings { ring }
+import ../testing/pixels { color_at, is_lit, is_orange }
+import ../testing/playing { carve, expect_openings }
+import ../testing/pointer { click_at, drag, point_to, press_at, slide_to, touch_at }
+import ../testing/tabs { open_touch_screen }
 
 with test_tabs
 
@@ -64,8 +64,7 @@ test "a touch that's interrupted is taken back" {
 
 test "a drag ends where it is when the window loses the focus" {
   tab = open_tab("/")
-  point_to(tab, 28, -18)
-  tab.pointer_down()
+  press_at(tab, 28, -18)
   point_to(tab, 28, 20)
 
   // The button is let go in another window, so the page never hears of it.
@@ -76,8 +75,7 @@ test "a drag ends where it is when the window loses the focus" {
 
   // It does so every time, and the cut is saved.
   tab.pointer_up()
-  point_to(tab, 28, 20)
-  tab.pointer_down()
+  press_at(tab, 28, 20)
   point_to(tab, -20, 20)
   tab.hide()
   tab.show()

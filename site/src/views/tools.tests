@@ -1,11 +1,14 @@
 import random
 import test_tabs { BrowserTab, css, open_tab }
-import ../helpers {
-  call_the_judge, click_at, drag, expect_openings, expect_shelf, is_lit, make_face, marks_shown,
-  open_touch_screen, point_to, saved_progress, scrolled,
-}
 import ../rules/contest { rounds }
+import ../testing/blind_play { expect_shelf }
 import ../testing/carvings { blind_dare }
+import ../testing/pixels { is_lit }
+import ../testing/playing {
+  call_the_judge, expect_openings, make_face, marks_shown, saved_progress,
+}
+import ../testing/pointer { click_at, drag, point_to, press_at }
+import ../testing/tabs { open_touch_screen, scrolled }
 
 with test_tabs
 
@@ -93,8 +96,7 @@ test "starting over can be undone" {
 test "Escape takes back a drag, and Delete ends one" {
   key = each("escape", "delete")
   tab = open_tab("/")
-  point_to(tab, 28, -18)
-  tab.pointer_down()
+  press_at(tab, 28, -18)
   point_to(tab, 28, 20)
   tab.press(key)
   point_to(tab, -20, 20)

@@ -1,6 +1,8 @@
 import test_tabs { css, open_tab, wait }
-import ../helpers { age_shown, call_the_judge, carve, click_at, drag, marks_shown, saved_progress }
 import ../rules/contest { rounds }
+import ../testing/pixels { age_shown }
+import ../testing/playing { call_the_judge, carve, marks_shown, saved_progress }
+import ../testing/pointer { click_at, drag }
 
 with test_tabs
 
