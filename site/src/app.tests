@@ -5,6 +5,7 @@ import ./rules/pumpkin { Pumpkin }
 import ./testing/pixels { is_lit }
 import ./testing/playing { carve }
 import ./testing/pointer { click_at }
+import ./testing/tabs { open_quick_tab }
 
 with test_tabs
 
@@ -24,8 +25,7 @@ test "the slider ages the face, and takes it back" {
 
 test "on each day the page draws that day's face, whichever day it came from" {
   set_time_limit(120s)
-  tab = open_tab("/?round=own-patch")
-  tab.set_frame_rate(2)
+  tab = open_quick_tab("/?round=own-patch")
 
   // Out on the cheek, this sinks by about two grains a day.
   eye = Cut { cutter: :circle, x: 48, y: -10 }
@@ -46,8 +46,7 @@ test "on each day the page draws that day's face, whichever day it came from" {
 }
 
 test "the days play through to the last, unless they're paused" {
-  tab = open_tab("/")
-  tab.set_frame_rate(4)
+  tab = open_quick_tab("/")
   tab.click("Play the ten days")
   wait(1s)
   expect tab.is_focused("Pause")
@@ -60,8 +59,7 @@ test "the days play through to the last, unless they're paused" {
 }
 
 test "the keys step a day at a time, and stop at the first and the last" {
-  tab = open_tab("/")
-  tab.set_frame_rate(2)
+  tab = open_quick_tab("/")
   tab.press("a")
   expect tab.value("Day") == "0"
   tab.type("Day", "10")
@@ -119,7 +117,6 @@ test "on a phone, calling the judge brings the pumpkin into view" {
 
 test "no run of clicks and keys breaks the page" {
   set_time_limit(120s)
-  tab = open_tab(each("/", "/?round=own-patch", "/?round=blind-100"))
-  tab.set_frame_rate(2)
+  tab = open_quick_tab(each("/", "/?round=own-patch", "/?round=blind-100"))
   tab.run_random_steps(60)
 }

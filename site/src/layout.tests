@@ -3,7 +3,7 @@ import test_tabs { BoundingBox, BrowserTab, css, open_tab, wait }
 import ./rules/blind_contest { blind_rounds }
 import ./testing/playing { call_the_judge, carve }
 import ./testing/pointer { touch_at }
-import ./testing/tabs { open_touch_screen, scrolled }
+import ./testing/tabs { open_touch_screen, scrolled, skip_frames }
 
 with test_tabs
 
@@ -99,7 +99,7 @@ fn expect_seen_whole(tab: BrowserTab, target: Str, height: Int) {
 }
 
 fn win_blind_round_1(tab: BrowserTab) {
-  tab.set_frame_rate(1)
+  skip_frames(tab)
   carve(tab, blind_rounds[0].champion)
   expect call_the_judge(tab) == "Blue ribbon"
   tab.click("Keep carving")

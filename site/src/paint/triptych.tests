@@ -10,6 +10,7 @@ import ../testing/carvings { face_at, twelve_circles }
 import ../testing/pixels { is_orange }
 import ../testing/playing { carve, make_face, ribbon_shown }
 import ../testing/pointer { click_at }
+import ../testing/tabs { open_quick_tab, open_tab_for_tumbling }
 
 with test_tabs
 
@@ -33,8 +34,7 @@ fn all_stored(tab: BrowserTab) -> List<Text?> {
 }
 
 fn round_one(smile: Int) -> BrowserTab {
-  tab = open_tab("/")
-  tab.set_frame_rate(2)
+  tab = open_quick_tab("/")
   click_at(tab, 0, smile)
   tab
 }
@@ -79,8 +79,7 @@ test "the carving aids, the day and the screen don't change the picture" {
 
 test "a piece that's still tumbling isn't in the picture" {
   set_time_limit(120s)
-  tab = open_tab("/?round=the-howl")
-  tab.set_frame_rate(10)
+  tab = open_tab_for_tumbling("/?round=the-howl")
   carve(tab, rounds[4].champion)
   wait(400ms)
   expect is_orange(tab, 6, 68)

@@ -1,17 +1,17 @@
 // Only a fresh pumpkin is cut, so a change to the cuts goes back to the first night.
-import test_tabs { BrowserTab, css, open_tab, wait }
+import test_tabs { BrowserTab, css, wait }
 import ../rules/contest { rounds }
 import ../rules/cutters { Cut }
 import ../testing/pixels { age_shown }
 import ../testing/playing { let_it_sag, marks_shown, saved_progress }
 import ../testing/pointer { click_at, point_to, press_at }
+import ../testing/tabs { open_quick_tab }
 import ./commands { Command }
 
 with test_tabs
 
 test "a nudge or an Undo goes back to the first night, and turning the next cut doesn't" {
-  tab = open_tab("/")
-  tab.set_frame_rate(2)
+  tab = open_quick_tab("/")
   first_night = age_shown(tab)
   click_at(tab, 0, 20)
   expect marks_shown(tab) == ["55% alike"]
@@ -33,8 +33,7 @@ test "a nudge or an Undo goes back to the first night, and turning the next cut 
 }
 
 test "the list of cuts goes back to the first night, to make a cut or to select one" {
-  tab = open_tab("/")
-  tab.set_frame_rate(2)
+  tab = open_quick_tab("/")
   first_night = age_shown(tab)
   let_it_sag(tab)
   tab.click("Make cut 3")
@@ -61,8 +60,7 @@ const changes: List<Command> =
 
 test "every key that changes the cuts shows a fresh pumpkin at once" {
   set_time_limit(120s)
-  tab = open_tab("/")
-  tab.set_frame_rate(1)
+  tab = open_quick_tab("/")
   first_night = age_shown(tab)
   give_every_tool_work(tab)
   let_it_sag(tab)
@@ -73,8 +71,7 @@ test "every key that changes the cuts shows a fresh pumpkin at once" {
 
 test "so does every button and slider, and the days stop playing" {
   set_time_limit(120s)
-  tab = open_tab("/")
-  tab.set_frame_rate(1)
+  tab = open_quick_tab("/")
   first_night = age_shown(tab)
   give_every_tool_work(tab)
   tab.click("Play the ten days")
@@ -98,8 +95,7 @@ test "so does every button and slider, and the days stop playing" {
 }
 
 test "so does the pointer, if the day is changed under it" {
-  tab = open_tab("/")
-  tab.set_frame_rate(1)
+  tab = open_quick_tab("/")
   first_night = age_shown(tab)
 
   // The picture is still gliding back to the first night when the smile is stamped.
@@ -120,8 +116,7 @@ test "so does the pointer, if the day is changed under it" {
 }
 
 test "whatever changes no cut leaves the day alone" {
-  tab = open_tab("/")
-  tab.set_frame_rate(1)
+  tab = open_quick_tab("/")
 
   // This cut can go no lower, grow no larger, and is its own mirror image.
   tab.type("Size", "9")

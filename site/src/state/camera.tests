@@ -62,8 +62,7 @@ test "a caption's mark follows the cuts" {
 }
 
 test "the page says so if the browser can't make the picture, and can try again" {
-  tab = open_tab("/")
-  tab.set_frame_rate(1)
+  tab = open_quick_tab("/")
   sorry = "This browser couldn't make the picture."
   Camera.save.answer_next(each(:failed, :malformed))
   tab.click(button)

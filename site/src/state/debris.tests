@@ -1,9 +1,10 @@
-import test_tabs { BrowserTab, TestColor, open_tab, wait }
+import test_tabs { BrowserTab, TestColor, wait }
 import ../rules/contest { rounds }
 import ../rules/cutters { Cut }
 import ../testing/carvings { frame_of }
 import ../testing/pixels { color_at, is_lit, is_orange }
 import ../testing/playing { carve }
+import ../testing/tabs { open_tab_for_tumbling }
 
 with test_tabs
 
@@ -11,8 +12,7 @@ with test_tabs
 const frame: List<Cut> = frame_of(0, [28; 4])
 
 fn open_with(address: Str, cuts: [Cut]) -> BrowserTab {
-  tab = open_tab(address)
-  tab.set_frame_rate(10)
+  tab = open_tab_for_tumbling(address)
   carve(tab, cuts)
   tab
 }

@@ -6,6 +6,7 @@ import ../rules/cutters { Cut }
 import ../testing/pixels { age_shown }
 import ../testing/playing { expect_cuts, marks_shown, saved_progress }
 import ../testing/pointer { click_at, point_to, press_at }
+import ../testing/tabs { open_quick_tab }
 
 with test_tabs
 
@@ -36,8 +37,7 @@ test "Escape takes back a drag along with its turn" {
 }
 
 test "the days' keys do nothing during a drag" {
-  tab = open_tab("/")
-  tab.set_frame_rate(2)
+  tab = open_quick_tab("/")
   first_night = age_shown(tab)
   press_at(tab, 0, 30)
   tab.press("d")

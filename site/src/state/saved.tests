@@ -2,6 +2,7 @@
 import test_tabs { BrowserTab, css, open_blank_tab, open_tab, wait }
 import ../testing/playing { call_the_judge, expect_openings, marks_shown }
 import ../testing/pointer { click_at, drag }
+import ../testing/tabs { open_quick_tab }
 
 with test_tabs
 
@@ -63,8 +64,7 @@ test "a player's own carving from an earlier visit makes the link that it made t
 }
 
 test "a tab that missed another's ribbon doesn't erase it" {
-  tab = open_tab("/")
-  tab.set_frame_rate(2)
+  tab = open_quick_tab("/")
   tab.store(:local, "progress", earlier_visit, is_heard: false)
   click_at(tab, 0, 36)
   expect call_the_judge(tab) == "No ribbon this time"
@@ -83,8 +83,7 @@ test "a tab that missed another's carving doesn't save over it" {
 
 test "whatever a tab that missed a save does next, it takes up the newer carving" {
   set_time_limit(120s)
-  tab = open_tab("/?round=sweet-tooth")
-  tab.set_frame_rate(2)
+  tab = open_quick_tab("/?round=sweet-tooth")
 
   // This leaves a cut selected, with a step to undo and one to redo.
   click_at(tab, 20, 0)
@@ -113,8 +112,7 @@ test "whatever a tab that missed a save does next, it takes up the newer carving
 }
 
 test "a save that was missed while the judge waited withdraws the pumpkin" {
-  tab = open_tab("/?dare=02041d1e2b08083b412205")
-  tab.set_frame_rate(2)
+  tab = open_quick_tab("/?dare=02041d1e2b08083b412205")
   tab.click("Make cut 1")
   tab.click("Call the judge")
   tab.store(:local, "progress", earlier_visit, is_heard: false)
@@ -128,10 +126,9 @@ test "a save that was missed while the judge waited withdraws the pumpkin" {
 }
 
 test "two tabs that wait for the judge at the same time both keep their ribbons" {
-  (first, second) = (open_tab("/"), open_tab("/?dare=010536142405"))
+  (first, second) = (open_quick_tab("/"), open_quick_tab("/?dare=010536142405"))
   click_at(first, 0, 16)
   click_at(second, 0, -20)
-  for tab in [first, second] { tab.set_frame_rate(2) }
   first.click("Call the judge")
   expect call_the_judge(second) == "Blue ribbon"
   for tab in [first, second] {

@@ -5,6 +5,7 @@ import ../state/commands
 import ../testing/carvings { blind_dare, face_at, face_dare }
 import ../testing/pixels { color_on_card, gold }
 import ../testing/playing { call_the_judge, carve, expect_openings, marks_shown }
+import ../testing/tabs { open_quick_tab }
 
 with test_tabs
 
@@ -24,8 +25,7 @@ test "a friend who opens a dare gets its portrait but not its cuts, and can win 
   link = tab.value("The dare's link")
   expect tab.copied() == link and link.starts_with("http")
 
-  friend = open_tab("/?{link.cut('?').1 else ""}", browser: "friend")
-  friend.set_frame_rate(2)
+  friend = open_quick_tab("/?{link.cut('?').1 else ""}", browser: "friend")
   expect friend.texts(css(".round h2")) == ["A Friend's Dare"]
   expect marks_shown(friend) == ["0% alike"]
   expect_openings(friend, 0)

@@ -5,6 +5,7 @@ import ../rules/pumpkin { Pumpkin }
 import ../testing/pixels { blue, color_on_card, gold, red }
 import ../testing/playing { carve, marks_shown }
 import ../testing/pointer { click_at, drag }
+import ../testing/tabs { open_quick_tab }
 
 with test_tabs
 
@@ -31,8 +32,7 @@ test "the mark is for the portrait's day, wherever the slider is" {
 
 test "a cut through thin air doesn't change the mark" {
   set_time_limit(120s)
-  tab = open_tab("/?round=the-howl")
-  tab.set_frame_rate(2)
+  tab = open_quick_tab("/?round=the-howl")
   carve(tab, rounds[4].champion)
   expect marks_shown(tab) == ["100% alike"]
   carve(tab, [Cut { cutter: :circle, y: 16, size: 7 }])

@@ -5,7 +5,7 @@ import ../testing/carvings { ring }
 import ../testing/pixels { color_at, is_lit, is_orange }
 import ../testing/playing { carve, expect_openings }
 import ../testing/pointer { click_at, drag, point_to, press_at, slide_to, touch_at }
-import ../testing/tabs { open_touch_screen }
+import ../testing/tabs { open_quick_tab, open_tab_for_tumbling, open_touch_screen }
 
 with test_tabs
 
@@ -97,8 +97,7 @@ test "a second finger neither cuts nor steals the drag" {
 }
 
 test "a piece that's cut off falls out, and comes back if the cut is undone" {
-  tab = open_tab("/?round=the-howl")
-  tab.set_frame_rate(10)
+  tab = open_tab_for_tumbling("/?round=the-howl")
   carve(tab, ring[..3])
   expect not is_lit(tab, -3, 3)
 
@@ -114,8 +113,7 @@ test "a piece that's cut off falls out, and comes back if the cut is undone" {
 
 test "the shell between two smiles falls out when their tips cross, and not before" {
   set_time_limit(120s)
-  tab = open_tab("/?round=own-patch")
-  tab.set_frame_rate(2)
+  tab = open_quick_tab("/?round=own-patch")
   carve(tab, [
     Cut { cutter: :smile, y: 10, size: 3 },
     Cut { cutter: :smile, y: -15, turn: 36, size: 3 },
@@ -164,15 +162,11 @@ test "nor is it chalked before its day, to be traced" {
   set_time_limit(120s)
 
   // The player's own patch has no portrait, so its pumpkin never has chalk on it.
-  (tab, bare) = (open_tab("/?round=forty-winks"), open_tab("/?round=own-patch"))
+  (tab, bare) = (open_quick_tab("/?round=forty-winks"), open_quick_tab("/?round=own-patch"))
   eyes_and_mouth = rounds[1].portraits()[0].face
   expect eyes_and_mouth.size == 3
   for day in [0, 9, 10] {
-    for either in [tab, bare] {
-      either.set_frame_rate(2)
-      either.type("Day", "{day}")
-    }
-
+    for either in [tab, bare] { either.type("Day", "{day}") }
     wait(2s)
     for outline in eyes_and_mouth {
       for (x, y) in places_on(outline)[..3] {

@@ -8,7 +8,7 @@ import ../testing/playing {
   call_the_judge, expect_openings, make_face, marks_shown, saved_progress,
 }
 import ../testing/pointer { click_at, drag, point_to, press_at }
-import ../testing/tabs { open_touch_screen, scrolled }
+import ../testing/tabs { open_touch_screen, scrolled, skip_frames }
 
 with test_tabs
 
@@ -154,7 +154,7 @@ fn touch_control(tab: BrowserTab, control: Str, share: F64) -> (F64, F64) {
 test "swiping up from Turn and Size to reach the judge doesn't waste a blind pumpkin" {
   set_time_limit(120s)
   tab = open_touch_screen(blind_dare, 390, 664)
-  tab.set_frame_rate(1)
+  skip_frames(tab)
   make_face(tab, 16)
   for (slider, share) in [("Turn", 0.8), ("Size", 0.9)] {
     (x, y) = touch_control(tab, slider, share)
@@ -187,7 +187,7 @@ test "a finger's drag along Turn is kept if it lifts, and taken back if it's int
 // There's a cut selected, a step to undo and one to redo, and the pumpkin has sagged.
 fn open_busy_phone() -> BrowserTab {
   tab = open_touch_screen("/", 390, 664)
-  tab.set_frame_rate(1)
+  skip_frames(tab)
   for control in ["Make cut 3", "Nudge right", "Undo"] { tab.tap(control) }
   tab.type("Day", "10")
   tab

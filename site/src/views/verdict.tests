@@ -3,12 +3,12 @@ import ../rules/contest { rounds }
 import ../testing/pixels { age_shown }
 import ../testing/playing { call_the_judge, carve, marks_shown, saved_progress }
 import ../testing/pointer { click_at, drag }
+import ../testing/tabs { open_quick_tab }
 
 with test_tabs
 
 test "a perfect carving wins the blue ribbon on day 10, and leads to the next round" {
-  tab = open_tab("/")
-  tab.set_frame_rate(2)
+  tab = open_quick_tab("/")
   click_at(tab, 0, 16)
   expect tab.texts(css(".goal.reached")) == ["60", "75", "88"]
   expect call_the_judge(tab) == "Blue ribbon"
@@ -21,8 +21,7 @@ test "a perfect carving wins the blue ribbon on day 10, and leads to the next ro
 }
 
 test "a worse try wins nothing, and doesn't take a ribbon away" {
-  tab = open_tab("/")
-  tab.set_frame_rate(2)
+  tab = open_quick_tab("/")
   click_at(tab, 1, 17)
   expect tab.texts(css(".goal.reached")) == ["60", "75"]
   expect call_the_judge(tab) == "Red ribbon"
@@ -35,8 +34,7 @@ test "a worse try wins nothing, and doesn't take a ribbon away" {
 }
 
 test "with two portraits, the worse one decides" {
-  tab = open_tab("/?round=fair-weather-friend")
-  tab.set_frame_rate(2)
+  tab = open_quick_tab("/?round=fair-weather-friend")
   champion = rounds[3].champion
 
   // Each wedge covers 397 square grains, and the grin 1,100, so the eyes are 41.9% of the face.
@@ -52,8 +50,7 @@ test "with two portraits, the worse one decides" {
 }
 
 test "a round that's judged on day 4 gets that day's mark" {
-  tab = open_tab("/?round=sweet-tooth")
-  tab.set_frame_rate(2)
+  tab = open_quick_tab("/?round=sweet-tooth")
   carve(tab, rounds[5].champion.map(cut => cut.moved_to(cut.x + 2, cut.y + 1)))
   expect call_the_judge(tab) == "Yellow ribbon"
   expect tab.texts(css(".verdict li")) == ["Day 4: 75%", "Day 10: 70%"]
@@ -62,8 +59,7 @@ test "a round that's judged on day 4 gets that day's mark" {
 }
 
 test "an Undo after calling the judge withdraws the pumpkin" {
-  tab = open_tab("/")
-  tab.set_frame_rate(2)
+  tab = open_quick_tab("/")
   first_night = age_shown(tab)
   click_at(tab, 0, 16)
   tab.click("Call the judge")
@@ -81,8 +77,7 @@ test "an Undo after calling the judge withdraws the pumpkin" {
 
 test "no change after the call is judged, even if it's undone and day 10 is showing again" {
   set_time_limit(120s)
-  tab = open_tab("/")
-  tab.set_frame_rate(1)
+  tab = open_quick_tab("/")
   click_at(tab, 0, 16)
   for key in ["down", "ctrl+z"] { tab.press(key) }
   tab.click("Call the judge")
@@ -107,8 +102,7 @@ test "no change after the call is judged, even if it's undone and day 10 is show
 }
 
 test "turning and sizing the next cut doesn't withdraw the pumpkin" {
-  tab = open_tab("/")
-  tab.set_frame_rate(1)
+  tab = open_quick_tab("/")
   click_at(tab, 0, 16)
   tab.click("Call the judge")
   for (time, key) in [(1s, "e"), (2s, "w")] {
@@ -122,8 +116,7 @@ test "turning and sizing the next cut doesn't withdraw the pumpkin" {
 }
 
 test "a judge who was called to one round doesn't judge another" {
-  tab = open_tab("/")
-  tab.set_frame_rate(2)
+  tab = open_quick_tab("/")
   tab.click("Call the judge")
   wait(1s)
   tab.click("Round 2: Forty Winks")
@@ -133,8 +126,7 @@ test "a judge who was called to one round doesn't judge another" {
 }
 
 test "pausing, or leaving the round, withdraws the pumpkin" {
-  tab = open_tab("/")
-  tab.set_frame_rate(2)
+  tab = open_quick_tab("/")
   click_at(tab, 0, 16)
   tab.click("Call the judge")
   wait(1s)
@@ -144,8 +136,7 @@ test "pausing, or leaving the round, withdraws the pumpkin" {
 }
 
 test "the judge can be called again straight after a pause" {
-  tab = open_tab("/")
-  tab.set_frame_rate(2)
+  tab = open_quick_tab("/")
   click_at(tab, 0, 16)
   tab.click("Call the judge")
   wait(1s)
@@ -155,8 +146,7 @@ test "the judge can be called again straight after a pause" {
 
 test "however and whenever the pumpkin is withdrawn, the judge is gone at once, and for good" {
   set_time_limit(120s)
-  tab = open_tab("/")
-  tab.set_frame_rate(2)
+  tab = open_quick_tab("/")
 
   // The days take 2.8 seconds to pass, and the judge then looks for 0.7 more.
   time = each(1s, 3s)
@@ -179,8 +169,7 @@ test "however and whenever the pumpkin is withdrawn, the judge is gone at once, 
 }
 
 test "going Back closes the verdict" {
-  tab = open_tab("/?round=forty-winks")
-  tab.set_frame_rate(2)
+  tab = open_quick_tab("/?round=forty-winks")
   tab.click("Round 1: Old Faithful")
   _ = call_the_judge(tab)
   tab.back()
