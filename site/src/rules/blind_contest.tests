@@ -1,4 +1,5 @@
-// contest.tests holds these rounds to the same standard as the eight.
+// contest.tests holds these rounds to the same standard as the eight. A test that ages all 100
+// pumpkins needs a longer time limit.
 import ./geometry { bounds, depth_inside }
 import ./judge { marks }
 import ./pumpkin { Pumpkin }
@@ -6,7 +7,7 @@ import ./rubble { Rubble }
 import ./sheet { Sheet, square_count }
 import ./shell { Shell }
 
-test "there are 100, each with one portrait, and the later ones have more cuts" {
+test "there are 100 blind rounds, each with one portrait, and the later ones have more cuts" {
   expect blind_rounds.size == 100
   for index, round in blind_rounds {
     expect round.id == "blind-{index + 1}" and round.kind == :blind_round(index + 1)
@@ -18,7 +19,7 @@ test "there are 100, each with one portrait, and the later ones have more cuts" 
   }
 }
 
-test "each portrait has an eye on either side, above a mouth" {
+test "each blind portrait has an eye on either side, above a mouth" {
   set_time_limit(120s)
   for round in blind_rounds {
     pumpkin = Pumpkin(round.champion)
@@ -37,7 +38,7 @@ test "each portrait has an eye on either side, above a mouth" {
   }
 }
 
-test "some of the later ones are lopsided, and some need a piece to fall" {
+test "some of the later blind rounds are lopsided, and some need a piece to fall" {
   set_time_limit(120s)
   lopsided = blind_rounds.map(
     round => not round.champion.all(
@@ -63,7 +64,7 @@ test "no blind round's own cuts win any ribbon in another" {
   }
 }
 
-test "no selection of a round's cuts but all of them wins the blue ribbon" {
+test "a blind round's blue ribbon takes all of its cuts, and no smaller selection wins it" {
   set_time_limit(120s)
   for round in blind_rounds[25 * each(0..4)..][..25] {
     portraits = round.portraits()

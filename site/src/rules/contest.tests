@@ -7,7 +7,8 @@ import ./sheet { Sheet }
 
 fn score_of(round: Round, cuts: [Cut]) -> Int { score(marks(Pumpkin(cuts), round.portraits())) }
 
-// The blind rounds have to be as fair as the eight.
+// The blind rounds have to be as fair as the eight. A test that ages all 108 pumpkins needs a
+// longer time limit.
 const judged: List<Round> = rounds + blind_rounds
 
 expect Set.of(judged.map(round => round.id)).size == judged.size

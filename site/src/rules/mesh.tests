@@ -92,7 +92,7 @@ test "whatever is carved, no part of the face rises overnight" (all: [Cut; 12], 
 
 test "another cut never stiffens a spring or adds weight" (cuts: [Cut; 4]) { expect_weakened(cuts) }
 
-test "nor does one that crosses a fallen piece" {
+test "a cut across a fallen piece stiffens no spring and adds no weight" {
   expect_weakened([
     Cut { cutter: :slot, size: 1 },
     Cut { cutter: :slot, y: 6, turn: 6, size: 6 },
@@ -149,7 +149,7 @@ test "mirrored cuts give a mirrored sag" (cut: Cut) {
 test "the shell never passes through itself" (cuts: [Cut; 6]) { expect_uncrushed(cuts) }
 
 // A search found these, which press harder on the shell over the post than generated cuts do.
-test "nor does it under the cuts that crush it most" {
+test "the shell doesn't pass through itself under the cuts that crush it most" {
   expect_uncrushed([
     Cut { cutter: :fangs, x: 7, y: 40, turn: -7, size: 7 },
     Cut { cutter: :triangle, x: 11, y: 25, size: 7 },

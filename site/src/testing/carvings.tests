@@ -1,5 +1,5 @@
 // Carvings that the tests of several files share.
-import ../rules/cutters { Cut, CutSize, Cutter, Down, Turn }
+import ../rules/cutters { Cut, Turn }
 import ../rules/geometry { Outline, Point }
 
 // Round 1's eyes, with its smile at this height. At 16, the face wins that round outright.
@@ -33,11 +33,6 @@ pub fn frame_of(turn: Turn, radii: [Radius]) -> List<Cut> {
     slot = Cut { cutter: :slot, size: 9 }.turned_to(turn + 18 * side)
     slot.moved_near(Point { x: 0.0, y: F64(radii[side]) }.turned(slot.degrees()))
   })
-}
-
-// One cut at (0, 10), and the same upside down above it, so that their tips point at each other.
-pub fn facing(cutter: Cutter, size: CutSize, upper: Down) -> List<Cut> {
-  [Cut { cutter, y: 10, size }, Cut { cutter, y: upper, turn: 36, size }]
 }
 
 // An opening that no cutter makes, whose area is easy to work out.
