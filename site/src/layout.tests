@@ -1,9 +1,11 @@
-// What can be seen and reached in a window of any size, from 568 by 280 up.
+// What can be seen and reached in windows of every size, from a phone to a large monitor.
 import test_tabs { BoundingBox, BrowserTab, css, open_tab, wait }
 import ./rules/blind_contest { blind_rounds }
+import ./testing/blind_play { enter_faces }
+import ./testing/carvings { blind_dare }
 import ./testing/playing { call_the_judge, carve }
 import ./testing/pointer { touch_at }
-import ./testing/tabs { open_touch_screen, scrolled, skip_frames }
+import ./testing/tabs { open_quick_tab, open_touch_screen, scrolled, skip_frames }
 
 with test_tabs
 
@@ -143,4 +145,47 @@ test "in any window and any kind of round, each portrait and the judge can be se
       expect_seen_whole(tab, button, height)
     }
   }
+}
+
+test "the page fits a phone, a tablet and a laptop" {
+  tab = open_tab(each("/?round=two-faced", "/?round=own-patch", "/?round=blind-100"))
+  for (width, height) in [(340, 700), (768, 1024), (1366, 680)] {
+    tab.resize(width, height)
+    expect not tab.overflows_horizontally(css("html"))
+    expect tab.bounding_box(css("#stage")).width > 300.0
+    (stage, button) = (tab.bounding_box(css("#stage")), tab.bounding_box("Save a picture"))
+    expect (button.y - (stage.y + stage.height)).abs() < 80.0
+    expect not button.overlaps(tab.bounding_box(css(".advice")))
+    for box in [button, tab.bounding_box(css("output"))] {
+      expect stage.x < box.x and box.x + box.width < stage.x + stage.width
+    }
+  }
+}
+
+test "on a phone, calling the judge brings the pumpkin into view" {
+  tab = open_tab("/")
+  tab.resize(390, 560)
+  tab.click("Call the judge")
+  expect tab.bounding_box(css("#stage")).y >= -1.0
+}
+
+test "on a phone, a blind portrait, the pumpkin, Turn and Size share a screen" {
+  set_time_limit(120s)
+  tab = open_quick_tab(blind_dare)
+  tab.resize(390, 800)
+  for smiles in [List<Int>(), [20], [16]] {
+    _ = enter_faces(tab, smiles)
+    size = tab.bounding_box("Size")
+    expect size.y + size.height - tab.bounding_box(css(".portrait")).y <= 780.0
+    expect not tab.overflows_horizontally(css("html"))
+  }
+}
+
+test "the board of blind rounds fits a phone" {
+  tab = open_tab("/")
+  tab.resize(340, 700)
+  tab.click("Blind rounds")
+  expect not tab.overflows_horizontally(css(".board, .tile"))
+  tab.click("Blind round 100, 0 pumpkins used")
+  expect tab.texts(css(".round h2")) == ["Blind Round 100"]
 }

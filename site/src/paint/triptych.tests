@@ -47,7 +47,7 @@ test "one press saves one PNG, and leaves the day, the selected cut and the ribb
   expect tab.attribute("Cut 3: smile", "aria-pressed") == "true"
 }
 
-test "saving is no step to undo, and the same cuts give the same file" {
+test "saving a picture is no step to undo, and the same cuts give the same file" {
   set_time_limit(120s)
   tab = round_one(20)
   first = saved_png(tab)
@@ -116,7 +116,7 @@ fn is_lit_in(picture: Bitmap, third: Int, x: Int, y: Int) -> Bool {
   red > 250 and green > 170
 }
 
-test "the three faces are the game's for the first night, day 5 and day 10" {
+test "a picture's three faces are the game's for the first night, day 5 and day 10" {
   set_time_limit(120s)
   (address, cuts): (Text, List<Cut>) = each(
     ("/?round=the-charmer", rounds[2].champion),
@@ -136,7 +136,7 @@ test "the three faces are the game's for the first night, day 5 and day 10" {
   }
 }
 
-test "the mouth flattens and the moon waxes from left to right, whatever the round" {
+test "across a picture the mouth flattens and the moon waxes, whatever the round" {
   set_time_limit(120s)
   picture = Bitmap.from_png(saved_png(round_one(16)))
   steps = List.filled_by(60, step => step)
@@ -175,7 +175,7 @@ fn phrases(picture: Bitmap) -> List<List<Int>> {
   found
 }
 
-test "the labels and the caption are large, bright, and clear of the edges and of each other" {
+test "a picture's words are large, bright, and clear of the edges and of each other" {
   set_time_limit(120s)
   cuts = rounds[7].champion[..1]
   expect phrases(picture_of("/?round=two-faced", cuts)) == [[300, 900, 1500], [900], [900], [900]]

@@ -69,7 +69,7 @@ test "every key that changes the cuts shows a fresh pumpkin at once" {
   expect cuts_made(tab) != before and age_shown(tab) == first_night
 }
 
-test "so does every button and slider, and the days stop playing" {
+test "every button and slider that changes the cuts shows a fresh pumpkin, and stops the days" {
   set_time_limit(120s)
   tab = open_quick_tab("/")
   first_night = age_shown(tab)
@@ -94,7 +94,7 @@ test "so does every button and slider, and the days stop playing" {
   expect age_shown(tab) == first_night and tab.is_visible("Play the ten days")
 }
 
-test "so does the pointer, if the day is changed under it" {
+test "a drag goes back to the first night, even if the day is changed under it" {
   tab = open_quick_tab("/")
   first_night = age_shown(tab)
 

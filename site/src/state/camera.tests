@@ -27,7 +27,7 @@ fn saved_caption(tab: BrowserTab) -> Text {
   "{caption.round_name} | {caption.marks}"
 }
 
-test "the button is disabled while there are no cuts" {
+test "no picture can be saved while there are no cuts" {
   tab = open_tab("/?round=sweet-tooth")
   expect tab.is_disabled(button) and tab.attribute(button, "title") is none
   tab.click("Fangs")

@@ -1,4 +1,4 @@
-// What's kept between visits.
+// What's kept between visits, and shared between tabs.
 import test_tabs { BrowserTab, css, open_blank_tab, open_tab, wait }
 import ../testing/playing { call_the_judge, expect_openings, marks_shown }
 import ../testing/pointer { click_at, drag }
@@ -61,6 +61,32 @@ test "a dare that was saved in capitals keeps its cuts, and the best ribbon of a
 test "a player's own carving from an earlier visit makes the link that it made then" {
   tab = come_back_to("/?round=own-patch")
   expect tab.value("The dare's link").ends_with("/?dare=02041d1e2b08083b412205")
+}
+
+test "a reload keeps the round and its cuts, as they were after an undo" {
+  tab = open_tab("/")
+  tab.click("Round 2: Forty Winks")
+  for x in [-30, 30] { click_at(tab, x, 0) }
+  tab.click("Undo")
+  tab.reload()
+  expect tab.texts(css(".round h2")) == ["Forty Winks"]
+  expect_openings(tab, 1)
+}
+
+test "a second tab's cuts show in the first, whose Undo can't erase them" {
+  (first, second) = (open_tab("/"), open_tab("/"))
+  click_at(first, 0, 30)
+  expect_openings(second, 3)
+  second.click("Triangle")
+  click_at(second, 0, -35)
+  expect_openings(first, 4)
+  expect first.is_disabled("Undo")
+
+  // Work on another round leaves this one's history alone.
+  first.click("Round 2: Forty Winks")
+  click_at(first, 0, 0)
+  expect second.is_enabled("Undo")
+  expect_openings(second, 4)
 }
 
 test "a tab that missed another's ribbon doesn't erase it" {

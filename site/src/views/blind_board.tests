@@ -18,14 +18,6 @@ test "the board has 100 rounds, and each has its own address" {
   expect_shelf(tab, [], 5)
 }
 
-test "any other number gets a warning, and opens round 1" {
-  warning = "The blind rounds go from 1 to 100, so here's the contest instead."
-  tab = open_tab("/?round=blind-100")
-  expect not tab.is_visible(warning)
-  tab.visit("/?round=blind-{each("0", "101", "-1", "1.5", "seven", "")}")
-  expect tab.is_visible(warning) and tab.texts(css(".round h2")) == ["Old Faithful"]
-}
-
 test "the board shows a pumpkin as used at once, and its ribbon after the verdict" {
   set_time_limit(120s)
   tab = open_quick_tab("/?round=blind-2")
@@ -37,13 +29,4 @@ test "the board shows a pumpkin as used at once, and its ribbon after the verdic
   tab.click("Blind rounds")
   expect tab.name_of(css(".won.ribbon-blue")) == "Blind round 2, blue ribbon, 1 pumpkin used"
   expect tab.count(css(".used")) == 1 and tab.count(css(".won .used")) == 1
-}
-
-test "the board fits a phone" {
-  tab = open_tab("/")
-  tab.resize(340, 700)
-  tab.click("Blind rounds")
-  expect not tab.overflows_horizontally(css(".board, .tile"))
-  tab.click("Blind round 100, 0 pumpkins used")
-  expect tab.texts(css(".round h2")) == ["Blind Round 100"]
 }

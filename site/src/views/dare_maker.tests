@@ -55,12 +55,6 @@ test "no shortcut acts from inside the link's box" {
   }
 }
 
-test "a damaged dare says so, and opens the first round" {
-  tab = open_tab(each("/?dare=0208005025", "/?blind-dare=0208005025"))
-  expect tab.is_visible("That dare's link is damaged, so here's the contest instead.")
-  expect tab.texts(css(".round h2")) == ["Old Faithful"]
-}
-
 test "the forecast shows the face on day 10" {
   tab = open_tab("/?round=own-patch")
   slot = Cut { cutter: :slot, y: -20 }

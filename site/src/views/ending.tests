@@ -14,7 +14,7 @@ fn home(tab: BrowserTab) -> Text {
   tab.value("The dare's link").cut_text("/?").0
 }
 
-test "a blue ribbon ends a dare, whose result has the marks and the link" {
+test "a blue ribbon ends a blind dare, whose result has the marks and the link" {
   set_time_limit(120s)
   tab = open_quick_tab(blind_dare)
   expect enter_faces(tab, [20, 19, 17])
@@ -87,7 +87,7 @@ fn lose_and_follow_hints(tab: BrowserTab, number: Int) {
   expect card_caption(tab) == "100% alike" and ribbon_shown(tab) is none
 }
 
-test "a numbered round that has ended has a result, and offers the lowest that hasn't" {
+test "a blind round that has ended has a result, and offers the lowest that hasn't" {
   set_time_limit(180s)
   tab = open_quick_tab(blind_dare)
   site = home(tab)
@@ -109,7 +109,7 @@ test "a numbered round that has ended has a result, and offers the lowest that h
 const won_at_once =
   `{"entries":[{"cuts":[{"cutter":"grin","x":1,"y":2,"turn":3,"size":4}],"mark":88}],"on_card":0}`
 
-test "the verdict offers the next round too, and nothing is offered once all have ended" {
+test "a blind round's last verdict offers the next, and none is offered once all have ended" {
   set_time_limit(120s)
   tab = open_quick_tab("/?round=blind-3")
   for number in 1..=100 {

@@ -1,4 +1,4 @@
-import test_tabs { css, open_blank_tab, open_tab }
+import test_tabs { css, open_tab }
 import ../testing/playing { expect_openings, marks_shown }
 import ../testing/pointer { click_at }
 
@@ -15,38 +15,4 @@ test "each round has its own pumpkin, cutters and portraits" {
   expect_openings(tab, 0)
   tab.back()
   expect marks_shown(tab) == ["100% alike"]
-}
-
-test "a reload keeps the round and its cuts, as they were after an undo" {
-  tab = open_tab("/")
-  tab.click("Round 2: Forty Winks")
-  for x in [-30, 30] { click_at(tab, x, 0) }
-  tab.click("Undo")
-  tab.reload()
-  expect tab.texts(css(".round h2")) == ["Forty Winks"]
-  expect_openings(tab, 1)
-}
-
-test "a second tab's cuts show in the first, whose Undo can't erase them" {
-  (first, second) = (open_tab("/"), open_tab("/"))
-  click_at(first, 0, 30)
-  expect_openings(second, 3)
-  second.click("Triangle")
-  click_at(second, 0, -35)
-  expect_openings(first, 4)
-  expect first.is_disabled("Undo")
-
-  // Work on another round leaves this one's history alone.
-  first.click("Round 2: Forty Winks")
-  click_at(first, 0, 0)
-  expect second.is_enabled("Undo")
-  expect_openings(second, 4)
-}
-
-test "a round that doesn't exist, or saved text that's damaged, gives the first round" {
-  tab = open_blank_tab()
-  tab.store(:local, "progress", `{"carvings":{"old-faithful":[{"cutter":"smile","size":900}]}}`)
-  tab.visit("/?round=nonsense")
-  expect tab.texts(css(".round h2")) == ["Old Faithful"]
-  expect_openings(tab, 2)
 }

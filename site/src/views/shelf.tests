@@ -47,15 +47,3 @@ test "choosing a pumpkin puts it on the card, and takes its cuts as one step to 
   expect card_caption(tab) == "Pumpkin 1: 35% alike"
   expect tab.texts(css(".shelf [aria-pressed=true]")) == ["35%"]
 }
-
-test "on a phone, the portrait, the pumpkin, Turn and Size share a screen" {
-  set_time_limit(120s)
-  tab = open_quick_tab(blind_dare)
-  tab.resize(390, 800)
-  for smiles in [List<Int>(), [20], [16]] {
-    _ = enter_faces(tab, smiles)
-    size = tab.bounding_box("Size")
-    expect size.y + size.height - tab.bounding_box(css(".portrait")).y <= 780.0
-    expect not tab.overflows_horizontally(css("html"))
-  }
-}

@@ -4,7 +4,9 @@ import ../rules/contest { rounds }
 import ../testing/blind_play { expect_shelf }
 import ../testing/carvings { blind_dare }
 import ../testing/pixels { is_lit }
-import ../testing/playing { call_the_judge, expect_openings, make_face, marks_shown, saved_progress }
+import ../testing/playing {
+  call_the_judge, expect_openings, make_face, marks_shown, saved_progress,
+}
 import ../testing/pointer { click_at, drag, point_to, press_at }
 import ../testing/tabs { open_touch_screen, scrolled, skip_frames }
 
