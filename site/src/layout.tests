@@ -36,7 +36,7 @@ fn swipe_to(tab: BrowserTab, target: Str, height: Int) {
 test "on a small phone held sideways, swipes reach the tools and the portrait, and cut nothing" {
   set_time_limit(120s)
   (width, height) = each((667, 375), (568, 280))
-  tab = open_touch_screen("/?round=forty-winks", width, height)
+  tab = open_touch_screen("/?round=forty-winks", width: width, height: height)
   tab.tap("Hint")
   for target in ["Size", css(".portrait")] { swipe_to(tab, target, height) }
   expect tab.is_visible("Cuts: 0 of 4")
@@ -51,7 +51,7 @@ const heights = [280, 340, 375, 450, 560, 640, 768, 1024, 1440]
 
 test "the stage never fills more than three quarters of a touch screen" {
   set_time_limit(120s)
-  tab = open_touch_screen("/", 568, 280)
+  tab = open_touch_screen("/", width: 568, height: 280)
   for width in widths {
     for height in heights {
       tab.resize(width, height)
@@ -70,7 +70,7 @@ fn scroll_to(tab: BrowserTab, top: F64) {
 test "with the stage in the middle of the screen, a swipe anywhere else scrolls and cuts nothing" {
   set_time_limit(120s)
   (width, height) = each((568, 280), (672, 640), (844, 290))
-  tab = open_touch_screen("/?round=blind-1", width, height)
+  tab = open_touch_screen("/?round=blind-1", width: width, height: height)
   first = tab.bounding_box(css("#stage"))
   var swipes = 0
   for across in [0.08, 0.3, 0.7, 0.92] {
@@ -110,7 +110,7 @@ fn win_blind_round_1(tab: BrowserTab) {
 test "on a wide phone held sideways, a blind portrait can be seen whole, before and after the end" {
   set_time_limit(120s)
   height = each(340, 290)
-  tab = open_touch_screen("/?round=blind-80", 844, height)
+  tab = open_touch_screen("/?round=blind-80", width: 844, height: height)
   expect_seen_whole(tab, css(".portrait"), height)
   tab.visit("/?round=blind-1")
   win_blind_round_1(tab)
@@ -133,7 +133,7 @@ test "in any window and any kind of round, each portrait and the judge can be se
     ("blind-80", [10], "Call the judge"),
     ("blind-1", [10], "Blind round 2"),
   )
-  tab = open_touch_screen("/?round={round}", 1280, 800)
+  tab = open_touch_screen("/?round={round}")
   if round == "blind-1" { win_blind_round_1(tab) } else { tab.tap("Make cut 1") }
   for width in [568, 673, 1366] {
     for height in [280, 319, 320, 420, 543, 544, 768] {

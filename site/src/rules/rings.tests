@@ -1,5 +1,10 @@
 // Thin tips that cross: first that a ring of cuts drops its piece, and then that nothing else
 // changes.
+import test_tabs { wait }
+import ../testing/pixels { is_lit, is_orange }
+import ../testing/playing { carve, expect_openings }
+import ../testing/pointer { drag }
+import ../testing/tabs { open_quick_tab }
 import ./blind_contest { blind_rounds }
 import ./contest { rounds }
 import ./cutters { CutSize, Cutter, Down, Turn }
@@ -150,4 +155,19 @@ test "cuts make no ring by way of a part that's beyond the face's edge" {
     Cut { cutter: :smile, x: 33, y: 40, turn: 26, size: 6 },
   ]
   expect Shell(cuts).is_held[grain_at(61, 25)]
+}
+
+test "on the page, shell falls out when two smiles' tips cross, and not before" with test_tabs {
+  set_time_limit(120s)
+  tab = open_quick_tab("/?round=own-patch")
+  carve(tab, [
+    Cut { cutter: :smile, y: 10, size: 3 },
+    Cut { cutter: :smile, y: -15, turn: 36, size: 3 },
+  ])
+  expect_openings(tab, 2)
+  expect is_orange(tab, 10, -1)
+  drag(tab, (0, -15), (0, -12))
+  wait(2s)
+  expect_openings(tab, 1)
+  expect is_lit(tab, 10, -1)
 }

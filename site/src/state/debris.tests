@@ -1,7 +1,8 @@
+// The pieces that are seen tumbling away.
 import test_tabs { BrowserTab, TestColor, wait }
 import ../rules/contest { rounds }
 import ../rules/cutters { Cut }
-import ../testing/carvings { frame_of }
+import ../testing/carvings { frame_of, ring }
 import ../testing/pixels { color_at, is_lit, is_orange }
 import ../testing/playing { carve }
 import ../testing/tabs { open_tab_for_tumbling }
@@ -27,6 +28,21 @@ fn is_tumbling(tab: BrowserTab) -> Bool {
   early = colors_down_the_middle(tab)
   wait(3s)
   early != colors_down_the_middle(tab)
+}
+
+test "a piece that's cut off falls out, and comes back if the cut is undone" {
+  tab = open_tab_for_tumbling("/?round=the-howl")
+  carve(tab, ring[..3])
+  expect not is_lit(tab, -3, 3)
+
+  // The piece is seen tumbling past the chin, and then it's gone.
+  carve(tab, ring[3..])
+  wait(500ms)
+  expect is_lit(tab, -3, 3) and is_orange(tab, 7, 75)
+  wait(1s)
+  expect is_lit(tab, -3, 3) and not is_orange(tab, 7, 75)
+  tab.click("Undo")
+  expect not is_lit(tab, -3, 3)
 }
 
 test "a piece tumbles once, and nothing does when its hole is cut" {

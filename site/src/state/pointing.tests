@@ -1,14 +1,122 @@
-// What the keys do to a drag.
+// What a mouse or a finger does on the pumpkin, and what the keys do to a drag.
 import random
 import test_tabs { BrowserTab, open_tab, wait }
 import ../rules/contest { own_patch, rounds }
 import ../rules/cutters { Cut }
-import ../testing/pixels { age_shown }
-import ../testing/playing { expect_cuts, marks_shown, saved_progress }
-import ../testing/pointer { click_at, point_to, press_at }
-import ../testing/tabs { open_quick_tab }
+import ../testing/pixels { age_shown, is_lit }
+import ../testing/playing { expect_cuts, expect_openings, marks_shown, saved_progress }
+import ../testing/pointer { click_at, drag, point_to, press_at, slide_to, touch_at }
+import ../testing/tabs { open_quick_tab, open_touch_screen }
 
 with test_tabs
+
+test "a click on bare shell stamps the chosen cutter there" {
+  tab = open_tab("/")
+  expect tab.is_visible("Click the pumpkin to stamp the smile.")
+  tab.click("Triangle")
+  click_at(tab, -40, 20)
+  expect is_lit(tab, -42, 14) and is_lit(tab, -49, 26) and not is_lit(tab, -49, 12)
+  expect_openings(tab, 3)
+}
+
+test "a cut is carried by the point that was grabbed, and leaves no hole behind" {
+  tab = open_tab("/")
+  drag(tab, (36, -11), (8, 30))
+  expect not is_lit(tab, 28, -15) and is_lit(tab, 3, 23) and not is_lit(tab, 8, 36)
+  expect_openings(tab, 2)
+}
+
+test "the knob turns a cut" {
+  tab = open_tab("/")
+  click_at(tab, 28, -18)
+  drag(tab, (28, -43), (28, 30))
+  expect is_lit(tab, 37, -24) and not is_lit(tab, 37, -12)
+}
+
+test "nothing is cut off the pumpkin, past the limit, or on a later day" {
+  tab = open_tab("/")
+  click_at(tab, -100, 0)
+  tab.type("Day", "4")
+  click_at(tab, 0, 20)
+  expect tab.value("Day") == "0"
+  expect_openings(tab, 2)
+
+  tab.click("Triangle")
+  for x in [-40, 0, 40] { click_at(tab, x, 25) }
+  expect_openings(tab, 4)
+  expect tab.is_visible("You have no cuts left. Move one, or remove it.")
+}
+
+test "a touch on the pumpkin that's interrupted is taken back" {
+  tab = open_touch_screen("/")
+  touch_at(tab, 28, -18)
+  slide_to(tab, 28, 20)
+  expect is_lit(tab, 32, 22)
+  tab.cancel_touch()
+  expect is_lit(tab, 32, -15) and not is_lit(tab, 32, 22)
+
+  touch_at(tab, 0, 20)
+  expect_openings(tab, 3)
+  tab.cancel_touch()
+  expect_openings(tab, 2)
+}
+
+test "a drag ends where it is when the window loses the focus" {
+  tab = open_tab("/")
+  press_at(tab, 28, -18)
+  point_to(tab, 28, 20)
+
+  // The button is let go in another window, so the page never hears of it.
+  tab.hide()
+  tab.show()
+  point_to(tab, -20, 20)
+  expect is_lit(tab, 32, 22) and not is_lit(tab, -16, 22) and tab.is_enabled("Undo")
+
+  // It does so every time, and the cut is saved.
+  tab.pointer_up()
+  press_at(tab, 28, 20)
+  point_to(tab, -20, 20)
+  tab.hide()
+  tab.show()
+  point_to(tab, 28, 20)
+  tab.reload()
+  expect is_lit(tab, -16, 22) and not is_lit(tab, 32, 22)
+}
+
+test "a second finger neither cuts nor steals the drag" {
+  tab = open_touch_screen("/")
+  touch_at(tab, 28, -18)
+  touch_at(tab, -30, 20, finger: 2)
+  slide_to(tab, -30, 30, finger: 2)
+  tab.finger_up(finger: 2)
+  slide_to(tab, 28, 20)
+  tab.finger_up()
+  expect is_lit(tab, 32, 22) and not is_lit(tab, -26, 30)
+  expect_openings(tab, 2)
+}
+
+test "a whole drag is one step to undo, and selecting is none" {
+  tab = open_tab("/")
+  click_at(tab, 28, -18)
+  expect tab.is_disabled("Undo")
+  drag(tab, (28, -18), (28, 20))
+  tab.press("ctrl+z")
+  expect is_lit(tab, 32, -15) and not is_lit(tab, 32, 22) and tab.is_disabled("Undo")
+  tab.click("Redo")
+  expect is_lit(tab, 32, 22) and tab.is_disabled("Redo")
+}
+
+test "Escape takes back a drag, and Delete ends one" {
+  key = each("escape", "delete")
+  tab = open_tab("/")
+  press_at(tab, 28, -18)
+  point_to(tab, 28, 20)
+  tab.press(key)
+  point_to(tab, -20, 20)
+  tab.pointer_up()
+  expect not is_lit(tab, 32, 22) and not is_lit(tab, -16, 22)
+  expect is_lit(tab, 32, -15) == (key == "escape")
+}
 
 test "a cut that's turned and sized in a drag follows the pointer, and is one step to undo" {
   tab = open_tab("/")
@@ -105,7 +213,7 @@ test "any drag goes on through turns and sizes, and is kept or taken back as a w
   expect tab.is_enabled("Undo") == (hold != :stamping) and tab.is_enabled("Redo") == is_kept
 }
 
-test "the other keys that change a cut put it down" {
+test "a nudge or Mirror in the middle of a drag puts the cut down" {
   cut = Cut { cutter: :triangle, x: 20, y: 10 }
   (key, cuts): (Str, List<Cut>) = each(
     ("left", [Cut { ..cut, x: 19 }]),

@@ -62,3 +62,6 @@ pub fn saved_progress(tab: BrowserTab) -> Progress {
   text = tab.stored(:local, "progress") else return Progress()
   Progress.from_text(text) else panic("the page saved something that it can't read")
 }
+
+// What Turn and Size read.
+pub fn readings(tab: BrowserTab) -> List<Text> { tab.texts(css(".reading")) }

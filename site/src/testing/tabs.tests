@@ -24,7 +24,7 @@ pub fn open_tab_for_tumbling(address: Str) -> BrowserTab {
   tab
 }
 
-pub fn open_touch_screen(address: Str, width: Int, height: Int) -> BrowserTab {
+pub fn open_touch_screen(address: Str, width: Int = 1280, height: Int = 800) -> BrowserTab {
   tab = open_blank_tab()
   tab.add_touch_screen()
   tab.resize(width, height)
