@@ -6,7 +6,7 @@ import ../rules/dare { code_for }
 import ../rules/geometry { Point, depth_inside }
 import ../rules/pumpkin { Pumpkin }
 import ../testing/bitmap { Bitmap }
-import ../testing/carvings { face_at, twelve_circles }
+import ../testing/carvings { face_at, face_dare, twelve_circles }
 import ../testing/pixels { is_orange }
 import ../testing/playing { carve, make_face, ribbon_shown }
 import ../testing/pointer { click_at }
@@ -161,18 +161,26 @@ fn runs(flags: [Bool], gap: Int) -> List<(Int, Int)> {
   found
 }
 
-// For each line of bright words below the pumpkins, the middle of each phrase, to 100 pixels.
-fn phrases(picture: Bitmap) -> List<List<Int>> {
+// For each line of bright words below the pumpkins, which pixels of its rows have ink.
+fn lines_of(picture: Bitmap) -> List<List<List<Bool>>> {
   ink = picture.rows[520..].map(row => row.chunks(4).map(pixel => pixel[0] > 200))
-  var found = List<List<Int>>()
-  for (top, bottom) in runs(ink.map(row => row.has(true)), 0) {
+  runs(ink.map(row => row.has(true)), 0).map(((top, bottom)) => {
     expect bottom - top >= 25 and bottom < ink.size - 10
-    spans = runs(List.filled_by(picture.width, x => ink[top..=bottom].any(row => row[x])), 60)
-    expect spans.all(((left, right)) => left >= 30 and right < 1770)
-    found.push(spans.map(((left, right)) => (left + right + 100) / 200 * 100))
-  }
+    ink[top..=bottom]
+  })
+}
 
-  found
+// The left and right ends of each phrase in a line.
+fn phrases_in(line: [List<Bool>]) -> List<(Int, Int)> {
+  spans = runs(List.filled_by(line[0].size, x => line.any(row => row[x])), 60)
+  expect spans.all(((left, right)) => left >= 30 and right < 1770)
+  spans
+}
+
+// For each line, the middle of each phrase, to 100 pixels.
+fn phrases(picture: Bitmap) -> List<List<Int>> {
+  lines_of(picture)
+    .map(line => phrases_in(line).map(((left, right)) => (left + right + 100) / 200 * 100))
 }
 
 test "a picture's words are large, bright, and clear of the edges and of each other" {
@@ -180,4 +188,39 @@ test "a picture's words are large, bright, and clear of the edges and of each ot
   cuts = rounds[7].champion[..1]
   expect phrases(picture_of("/?round=two-faced", cuts)) == [[300, 900, 1500], [900], [900], [900]]
   expect phrases(picture_of("/?round=own-patch", cuts)) == [[300, 900, 1500], [900], [900]]
+}
+
+// The font is the device's own, so the next two tests go by what holds in any font. The caption's
+// exact words are read in state/camera.tests.
+
+fn widths_in(line: [List<Bool>]) -> List<Int> {
+  phrases_in(line).map(((left, right)) => right - left)
+}
+
+test "a picture's labels are First night, Day 5 and Day 10, from left to right" {
+  set_time_limit(120s)
+  labels = lines_of(Bitmap.from_png(saved_png(round_one(20))))[0]
+  [first_night, day_5, day_10] = widths_in(labels) else panic("three labels")
+
+  // Day 10 is one digit longer than Day 5, and First night is half as long again.
+  expect 10 < day_10 - day_5 < 40 and 3 * first_night > 4 * day_10
+}
+
+fn last_line(picture: Bitmap) -> List<List<Bool>> {
+  lines_of(picture).last() else panic("no words")
+}
+
+test "a picture's last line has the mark of its own cuts, as it goes from 55% to 64% to 100%" {
+  set_time_limit(120s)
+  tab = round_one(20)
+  at_55 = last_line(Bitmap.from_png(saved_png(tab)))
+  make_face(tab, 19)
+  at_64 = last_line(Bitmap.from_png(saved_png(tab)))
+  make_face(tab, 16)
+  at_100 = last_line(Bitmap.from_png(saved_png(tab)))
+  expect at_55 != at_64
+  for line in [at_55, at_64] { expect widths_in(line)[0] + 10 < widths_in(at_100)[0] }
+
+  // The same mark in a round of another name has the very same line.
+  expect last_line(picture_of(face_dare, face_at(20))) == at_55
 }

@@ -1,10 +1,6 @@
 // Thin tips that cross: first that a ring of cuts drops its piece, and then that nothing else
-// changes.
-import test_tabs { wait }
-import ../testing/pixels { is_lit, is_orange }
-import ../testing/playing { carve, expect_openings }
-import ../testing/pointer { drag }
-import ../testing/tabs { open_quick_tab }
+// changes. state/debris.tests watches such pieces fall on the page.
+import ../testing/carvings { four_moons }
 import ./blind_contest { blind_rounds }
 import ./contest { rounds }
 import ./cutters { CutSize, Cutter, Down, Turn }
@@ -23,6 +19,12 @@ test "the shell between two cuts falls out if their tips cross at both ends" {
   for y in cuts[1].y..=10 {
     expect depth_inside(opening, Point { x: 0.0, y: F64(y) }) > 0.0
   }
+}
+
+test "four moons drop the middle if their tips cross at every corner, and not if they miss" {
+  (crossed, apart) = (Pumpkin(four_moons(23)), Pumpkin(four_moons(26)))
+  expect crossed.shell.has_dropped(grain_at(0, 0)) and crossed.openings.size == 1
+  expect apart.shell.is_held[grain_at(0, 0)] and apart.openings.size == 4
 }
 
 test "the shell between two cuts stays if their tips miss, or meet exactly, on a grain or off it" {
@@ -155,19 +157,4 @@ test "cuts make no ring by way of a part that's beyond the face's edge" {
     Cut { cutter: :smile, x: 33, y: 40, turn: 26, size: 6 },
   ]
   expect Shell(cuts).is_held[grain_at(61, 25)]
-}
-
-test "on the page, shell falls out when two smiles' tips cross, and not before" with test_tabs {
-  set_time_limit(120s)
-  tab = open_quick_tab("/?round=own-patch")
-  carve(tab, [
-    Cut { cutter: :smile, y: 10, size: 3 },
-    Cut { cutter: :smile, y: -15, turn: 36, size: 3 },
-  ])
-  expect_openings(tab, 2)
-  expect is_orange(tab, 10, -1)
-  drag(tab, (0, -15), (0, -12))
-  wait(2s)
-  expect_openings(tab, 1)
-  expect is_lit(tab, 10, -1)
 }

@@ -1,9 +1,8 @@
 // Only a fresh pumpkin is cut, so a change to the cuts goes back to the first night.
 import test_tabs { BrowserTab, css, wait }
-import ../rules/contest { rounds }
 import ../rules/cutters { Cut }
 import ../testing/pixels { age_shown }
-import ../testing/playing { let_it_sag, marks_shown, saved_progress }
+import ../testing/playing { let_it_sag, marks_shown, saved_cuts }
 import ../testing/pointer { click_at, point_to, press_at }
 import ../testing/tabs { open_quick_tab }
 import ./commands { Command }
@@ -20,7 +19,7 @@ test "a nudge or an Undo goes back to the first night, and turning the next cut 
   last_night = age_shown(tab)
   tab.press("up")
   expect age_shown(tab) == first_night and marks_shown(tab) == ["64% alike"]
-  expect saved_progress(tab).cuts_for(rounds[0]).last() == Cut { cutter: :smile, y: 19 }
+  expect saved_cuts(tab).last() == Cut { cutter: :smile, y: 19 }
 
   let_it_sag(tab)
   tab.press("ctrl+z")
@@ -38,7 +37,7 @@ test "the list of cuts goes back to the first night, to make a cut or to select 
   let_it_sag(tab)
   tab.click("Make cut 3")
   expect age_shown(tab) == first_night and marks_shown(tab) == ["34% alike"]
-  expect saved_progress(tab).cuts_for(rounds[0]).last() == Cut { cutter: :smile, x: 0, y: 0 }
+  expect saved_cuts(tab).last() == Cut { cutter: :smile, x: 0, y: 0 }
 
   let_it_sag(tab)
   tab.click("Cut 1: triangle")
@@ -52,8 +51,6 @@ fn give_every_tool_work(tab: BrowserTab) {
   for key in ["down", "ctrl+z"] { tab.press(key) }
 }
 
-fn cuts_made(tab: BrowserTab) -> List<Cut> { saved_progress(tab).cuts_for(rounds[0]) }
-
 // A new command is tried here unless it's added to this list.
 const changes: List<Command> =
   Command.all.filter(command => not (command is :let_go | :day_before | :day_after))
@@ -64,9 +61,9 @@ test "every key that changes the cuts shows a fresh pumpkin at once" {
   first_night = age_shown(tab)
   give_every_tool_work(tab)
   let_it_sag(tab)
-  before = cuts_made(tab)
+  before = saved_cuts(tab)
   tab.press(each(changes.map(it => it.keys.replace("mod", "ctrl")).filter(it => not it.is_empty())))
-  expect cuts_made(tab) != before and age_shown(tab) == first_night
+  expect saved_cuts(tab) != before and age_shown(tab) == first_night
 }
 
 test "every button and slider that changes the cuts shows a fresh pumpkin, and stops the days" {
@@ -122,12 +119,12 @@ test "whatever changes no cut leaves the day alone" {
   tab.type("Size", "9")
   click_at(tab, 0, 45)
   let_it_sag(tab)
-  before = (cuts_made(tab), age_shown(tab))
+  before = (saved_cuts(tab), age_shown(tab))
   for key in ["down", "w", "m", "ctrl+shift+z", "escape", "q", "s", "up", "delete"] {
     tab.press(key)
-    expect (cuts_made(tab), age_shown(tab)) == before
+    expect (saved_cuts(tab), age_shown(tab)) == before
   }
 
   for slider in ["Turn", "Size"] { tab.type(slider, "3") }
-  expect (cuts_made(tab), age_shown(tab)) == before
+  expect (saved_cuts(tab), age_shown(tab)) == before
 }

@@ -3,7 +3,7 @@ import test_tabs { BrowserTab, open_tab, wait }
 import ../rules/contest { rounds }
 import ../testing/blind_play { enter_faces }
 import ../testing/carvings { blind_dare, face_at, face_dare }
-import ../testing/playing { carve, make_face, saved_progress }
+import ../testing/playing { carve, make_face, saved_cuts }
 import ../testing/pointer { click_at, point_to, press_at }
 import ../testing/tabs { open_quick_tab }
 
@@ -111,7 +111,7 @@ test "a picture in the middle of a drag is of the cuts as they stand, and the dr
   expect Camera.save.calls.map(call => call.args.cuts) == [face_at(20)]
   point_to(tab, 0, 16)
   tab.pointer_up()
-  expect saved_progress(tab).cuts_for(rounds[0]) == face_at(16)
+  expect saved_cuts(tab) == face_at(16)
   tab.click("Undo")
-  expect saved_progress(tab).cuts_for(rounds[0]) == rounds[0].first_cuts()
+  expect saved_cuts(tab) == rounds[0].first_cuts()
 }

@@ -1,11 +1,12 @@
-// The pieces that are seen tumbling away.
+// Pieces that fall out, as the page shows them.
 import test_tabs { BrowserTab, TestColor, wait }
 import ../rules/contest { rounds }
 import ../rules/cutters { Cut }
-import ../testing/carvings { frame_of, ring }
+import ../testing/carvings { four_moons, frame_of, ring }
 import ../testing/pixels { color_at, is_lit, is_orange }
-import ../testing/playing { carve }
-import ../testing/tabs { open_tab_for_tumbling }
+import ../testing/playing { carve, expect_cuts, expect_openings }
+import ../testing/pointer { drag }
+import ../testing/tabs { open_quick_tab, open_tab_for_tumbling }
 
 with test_tabs
 
@@ -43,6 +44,32 @@ test "a piece that's cut off falls out, and comes back if the cut is undone" {
   expect is_lit(tab, -3, 3) and not is_orange(tab, 7, 75)
   tab.click("Undo")
   expect not is_lit(tab, -3, 3)
+}
+
+test "the shell between two smiles falls out when their tips cross, and not before" {
+  set_time_limit(120s)
+  tab = open_quick_tab("/?round=own-patch")
+  carve(tab, [
+    Cut { cutter: :smile, y: 10, size: 3 },
+    Cut { cutter: :smile, y: -15, turn: 36, size: 3 },
+  ])
+  expect_openings(tab, 2)
+  expect is_orange(tab, 10, -1)
+  drag(tab, (0, -15), (0, -12))
+  wait(2s)
+  expect_openings(tab, 1)
+  expect is_lit(tab, 10, -1)
+}
+
+test "the shell between four moons falls out if their tips cross, and stays if they miss" {
+  set_time_limit(120s)
+  (distance, count) = each((23, 1), (26, 4))
+  tab = open_quick_tab("/?round=own-patch")
+  carve(tab, four_moons(distance))
+  expect_cuts(tab, four_moons(distance))
+  wait(2s)
+  expect_openings(tab, count)
+  expect is_lit(tab, 6, 6) == (count == 1)
 }
 
 test "a piece tumbles once, and nothing does when its hole is cut" {
@@ -93,4 +120,14 @@ test "a piece goes on falling when another is cut off" {
   // The moon's tips reach the right-hand slot, so the shell between them falls.
   carve(tab, [Cut { cutter: :moon, x: 42, turn: -18 }])
   expect is_orange(tab, 4, 15) and is_orange(tab, 36, 0)
+}
+
+test "with reduced motion, a piece is gone at once and nothing tumbles" {
+  set_time_limit(120s)
+  tab = open_tab_for_tumbling("/?round=own-patch")
+  tab.set_reduced_motion(true)
+  carve(tab, frame)
+  expect is_lit(tab, 4, 15)
+  wait(200ms)
+  expect is_lit(tab, 4, 15) and not is_tumbling(tab)
 }

@@ -4,7 +4,7 @@ import test_tabs { BrowserTab, open_tab, wait }
 import ../rules/contest { own_patch, rounds }
 import ../rules/cutters { Cut }
 import ../testing/pixels { age_shown, is_lit }
-import ../testing/playing { expect_cuts, expect_openings, marks_shown, saved_progress }
+import ../testing/playing { expect_cuts, expect_openings, marks_shown, readings, saved_cuts }
 import ../testing/pointer { click_at, drag, point_to, press_at, slide_to, touch_at }
 import ../testing/tabs { open_quick_tab, open_touch_screen }
 
@@ -31,6 +31,35 @@ test "the knob turns a cut" {
   click_at(tab, 28, -18)
   drag(tab, (28, -43), (28, 30))
   expect is_lit(tab, 37, -24) and not is_lit(tab, 37, -12)
+}
+
+// Round 1's right-hand eye has its knob at (28, -43), and its lower edge at y = -9.
+
+test "a finger reaches the knob from seven grains away" {
+  tab = open_touch_screen("/")
+  tab.tap("Cut 2: triangle")
+  touch_at(tab, 21, -43)
+  slide_to(tab, 58, -18)
+  tab.finger_up()
+  expect readings(tab) == ["90°", "5"] and tab.is_visible("Cuts: 2 of 4")
+  expect saved_cuts(tab)[1] == Cut { cutter: :triangle, x: 28, y: -18, turn: 18 }
+}
+
+test "a mouse misses the knob from seven grains away, and stamps a cut" {
+  tab = open_tab("/")
+  tab.click("Cut 2: triangle")
+  click_at(tab, 21, -43)
+  expect saved_cuts(tab) == rounds[0].first_cuts() + [Cut { cutter: :triangle, x: 21, y: -40 }]
+}
+
+test "a click one grain outside a cut selects it, and one three grains outside stamps another" {
+  tab = open_tab("/")
+  click_at(tab, 28, -8)
+  expect tab.attribute("Cut 2: triangle", "aria-pressed") == "true"
+  expect saved_cuts(tab) == rounds[0].first_cuts()
+  tab.press("escape")
+  click_at(tab, 28, -6)
+  expect saved_cuts(tab) == rounds[0].first_cuts() + [Cut { cutter: :triangle, x: 28, y: -6 }]
 }
 
 test "nothing is cut off the pumpkin, past the limit, or on a later day" {
@@ -126,10 +155,10 @@ test "a cut that's turned and sized in a drag follows the pointer, and is one st
   point_to(tab, 0, 16)
   tab.pointer_up()
   smile = Cut { cutter: :smile, y: 16, turn: 1, size: 6 }
-  expect saved_progress(tab).cuts_for(rounds[0]) == rounds[0].first_cuts() + [smile]
+  expect saved_cuts(tab) == rounds[0].first_cuts() + [smile]
   expect marks_shown(tab) == ["72% alike"]
   tab.click("Undo")
-  expect saved_progress(tab).cuts_for(rounds[0]) == rounds[0].first_cuts()
+  expect saved_cuts(tab) == rounds[0].first_cuts()
   expect marks_shown(tab) == ["19% alike"]
 }
 
@@ -140,7 +169,7 @@ test "Escape takes back a drag along with its turn" {
   point_to(tab, 0, 25)
   for key in ["e", "escape"] { tab.press(key) }
   tab.pointer_up()
-  expect saved_progress(tab).cuts_for(rounds[0]).last() == Cut { cutter: :smile, y: 16 }
+  expect saved_cuts(tab).last() == Cut { cutter: :smile, y: 16 }
   expect marks_shown(tab) == ["100% alike"]
 }
 
@@ -202,12 +231,12 @@ test "any drag goes on through turns and sizes, and is kept or taken back as a w
   for step in steps + [:move] {
     cut = take_step(tab, cut, hold, step, dice.below(10000))
     expect_cuts(tab, [cut])
-    expect saved_progress(tab).cuts_for(own_patch) == before
+    expect saved_cuts(tab, round: own_patch) == before
   }
 
   if not is_kept { tab.press("escape") }
   tab.pointer_up()
-  expect saved_progress(tab).cuts_for(own_patch) == if is_kept { [cut] } else { before }
+  expect saved_cuts(tab, round: own_patch) == if is_kept { [cut] } else { before }
   if is_kept { tab.click("Undo") }
   expect_cuts(tab, before)
   expect tab.is_enabled("Undo") == (hold != :stamping) and tab.is_enabled("Redo") == is_kept
@@ -227,5 +256,5 @@ test "a nudge or Mirror in the middle of a drag puts the cut down" {
   tab.press(key)
   point_to(tab, 0, -20)
   expect_cuts(tab, cuts)
-  expect saved_progress(tab).cuts_for(own_patch) == cuts
+  expect saved_cuts(tab, round: own_patch) == cuts
 }

@@ -4,7 +4,7 @@ import test_tabs { BrowserTab }
 import ../rules/contest { rounds }
 import ../testing/blind_play { expect_shelf }
 import ../testing/carvings { blind_dare }
-import ../testing/playing { call_the_judge, make_face, marks_shown, readings, saved_progress }
+import ../testing/playing { call_the_judge, make_face, marks_shown, readings, saved_cuts }
 import ../testing/tabs { open_touch_screen, scrolled, skip_frames }
 
 with test_tabs
@@ -111,13 +111,13 @@ test "a touch sets a slider just if it ends by lifting, and is then one step to 
 
       if ending == :canceled { tab.cancel_touch() } else { tab.finger_up() }
       if ending == :lifted {
-        expect readings(tab) == reading and saved_progress(tab).cuts_for(rounds[0]) != first_cuts
+        expect readings(tab) == reading and saved_cuts(tab) != first_cuts
         tab.tap("Undo")
       }
 
       expect readings(tab) == ["0°", "5"] and tab.is_disabled("Undo")
       expect tab.value("Turn") == "0" and tab.value("Size") == "5"
-      expect saved_progress(tab).cuts_for(rounds[0]) == first_cuts
+      expect saved_cuts(tab) == first_cuts
     }
   }
 }

@@ -35,6 +35,13 @@ pub fn frame_of(turn: Turn, radii: [Radius]) -> List<Cut> {
   })
 }
 
+// Four small moons, this far from the middle, whose tips point at the corners of a square.
+pub fn four_moons(distance: Int) -> List<Cut> {
+  [(0, distance, 0), (0, -distance, 36), (-distance, 0, 18), (distance, 0, -18)].map(
+    ((x, y, turn)) => Cut { cutter: :moon, x, y, turn, size: 3 }
+  )
+}
+
 // An opening that no cutter makes, whose area is easy to work out.
 pub fn rectangle(x: F64, y: F64, width: F64, height: F64) -> Outline {
   [

@@ -1,8 +1,10 @@
 // Plays a round as a person would, and reads back what the page says and saves.
 import test_tabs { BrowserTab, css, wait }
+import ../rules/contest { rounds }
 import ../rules/cutters { Cut }
 import ../rules/dare { code_for }
 import ../rules/progress { Progress }
+import ../rules/round { Round }
 import ./carvings { face_at }
 import ./pointer { drag }
 
@@ -65,3 +67,8 @@ pub fn saved_progress(tab: BrowserTab) -> Progress {
 
 // What Turn and Size read.
 pub fn readings(tab: BrowserTab) -> List<Text> { tab.texts(css(".reading")) }
+
+// The cuts that are saved for a round, which is round 1 unless another is given.
+pub fn saved_cuts(tab: BrowserTab, round: Round = rounds[0]) -> List<Cut> {
+  saved_progress(tab).cuts_for(round)
+}

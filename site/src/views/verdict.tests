@@ -1,6 +1,7 @@
 // What the judge says, and where that leads.
 import test_tabs { css }
 import ../rules/contest { rounds }
+import ../rules/cutters { Cut }
 import ../testing/playing { call_the_judge, carve, marks_shown }
 import ../testing/pointer { click_at, drag }
 import ../testing/tabs { open_quick_tab }
@@ -56,6 +57,23 @@ test "a round that's judged on day 4 gets that day's mark" {
   expect tab.texts(css(".verdict li")) == ["Day 4: 75%", "Day 10: 70%"]
   tab.click("Keep carving")
   expect tab.name_of(css(".won")) == "Round 6: Sweet Tooth, yellow ribbon"
+}
+
+test "winning round 8 leads to the player's own patch, in place of a next round" {
+  set_time_limit(120s)
+  tab = open_quick_tab("/?round=two-faced")
+  carve(tab, [
+    Cut { cutter: :slot, x: -32, y: 28, turn: 2, size: 7 },
+    Cut { cutter: :slot, x: 32, y: 28, turn: -2, size: 7 },
+    Cut { cutter: :triangle, x: -26, y: -16, turn: 20 },
+    Cut { cutter: :triangle, x: 26, y: -16, turn: -20 },
+  ])
+  expect call_the_judge(tab) == "Blue ribbon"
+  expect tab.texts(css(".verdict li")) == ["First night: 92%", "Day 10: 100%"]
+  expect tab.texts(css(".remark")) == ["“The very image. It has rotted beautifully.”"]
+  expect tab.texts(css(".verdict footer button")) == ["Keep carving", "Carve your own"]
+  tab.click(css(".verdict button", text: "Carve your own"))
+  expect tab.texts(css(".round h2")) == ["Your Own Patch"] and tab.count(css(".verdict")) == 0
 }
 
 test "going Back closes the verdict" {
