@@ -5,6 +5,7 @@ import ../rules/contest { rounds }
 import ../testing/blind_play { expect_shelf }
 import ../testing/carvings { blind_dare }
 import ../testing/playing { call_the_judge, make_face, marks_shown, readings, saved_cuts }
+import ../testing/pointer { slide_to, touch_at }
 import ../testing/tabs { open_touch_screen, scrolled, skip_frames }
 
 with test_tabs
@@ -133,4 +134,41 @@ test "the keys and the mouse still set a slider after a touch on it has come to 
   tab.point_at("Size", 2.0, y)
   tab.pointer_down()
   expect readings(tab) == ["0°", "1"]
+}
+
+test "with one finger on a cut and another on a slider, both changes are kept or taken back" {
+  set_time_limit(120s)
+  ending = each(Ending.all)
+  tab = open_touch_screen("/")
+  touch_at(tab, 28, -18)
+  slide_to(tab, 28, 20)
+  box = tab.bounding_box("Size")
+  tab.finger_down("Size", box.width / 2.0, box.height / 2.0, finger: 2)
+  tab.finger_move("Size", 0.99 * box.width, box.height / 2.0, finger: 2)
+
+  // The finger on the slider hasn't taken the cut from the first.
+  slide_to(tab, 20, 25)
+  expect tab.attribute("Cut 2: triangle", "title") == "20 right, 25 down"
+  expect readings(tab) == ["0°", "9"] and tab.is_disabled("Undo")
+  match ending {
+    :lifted => {
+      tab.finger_up(finger: 2)
+      slide_to(tab, 0, 0)
+      tab.finger_up()
+    }
+    :canceled => tab.cancel_touch()
+    :hidden => {
+      tab.hide()
+      tab.show()
+    }
+  }
+
+  if ending == :lifted {
+    expect saved_cuts(tab)[1] == Cut { cutter: :triangle, x: 20, y: 25, size: 9 }
+    tab.click("Undo")
+  }
+
+  expect saved_cuts(tab) == rounds[0].first_cuts() and tab.is_disabled("Undo")
+  expect tab.attribute("Cut 2: triangle", "title") == "28 right, 18 up"
+  expect readings(tab) == ["0°", "5"]
 }
