@@ -84,7 +84,8 @@ pub fn Cut.outline(self) -> Outline { @cutter.outline().map(point => @place(poin
 
 // Moves the cut as near to this place as it can go.
 pub fn Cut.moved_to(self, x: Int, y: Int) -> Cut {
-  // A cut can go to every place that a dare's link can name, and stays the same shape.
+  // A cut can go to every place that a dare's link can name, and stays the same shape. These are
+  // the link's own numbers, so that a shorter reach is refused.
   claim if -54 <= x <= 54 { result.x == x }
   claim if -40 <= y <= 40 { result.y == y }
   claim result.cutter == @cutter and result.turn == @turn and result.size == @size

@@ -1,4 +1,5 @@
 // Which shell stays in the pumpkin, and which is cut off and falls out.
+import ./face { is_in_rim }
 import ./grid { columns, grain_count }
 
 // This grain stands for the rest of the pumpkin. It's round the back, where no cutter reaches.
@@ -157,11 +158,6 @@ proof fn walk_was_there(was_cut: [Bool], is_cut: [Bool], grain: Int, steps: Int)
     walk_was_there(was_cut, is_cut, grain - columns, steps - 1)
     walk_was_there(was_cut, is_cut, grain + columns, steps - 1)
   }
-}
-
-// The grains that are outside the smallest box round the face.
-pub spec fn is_in_rim(grain: Int) -> Bool {
-  (grain % columns - 80).abs() > 68 or (grain / columns - 70).abs() > 54
 }
 
 // A walk along the rim leads from any part of it to the back.

@@ -2,10 +2,9 @@
 // piece that's cut off. This goes by the cutters' outlines, and finds where such a tip is part of a
 // ring of overlapping cuts. Any other tip is left alone, since dares' portraits depend on it.
 import ./cutters { Cut }
-import ./face { depth_in_face, is_in_face }
-import ./falling { is_in_rim }
+import ./face { depth_in_face, face_grain, is_in_box, is_in_face }
 import ./geometry { Outline, Point, crossing, depth_inside, meeting, shrunk }
-import ./grid { grain_at, grain_count, half_width, place_of }
+import ./grid { grain_count, half_width, place_of }
 import ./loops { Link, Stretch, has_odd_loop }
 
 // A cut's outline, drawn in by a hair so that two which meet exactly don't touch.
@@ -21,7 +20,7 @@ data Joint { from: Stretch, to: Stretch, way: List<Point> }
 
 // The grains that are inside a ring, and that only a thin tip parts from a neighbor.
 pub fn ringed_grains(cuts: [Cut]) -> List<Int> {
-  claim every grain in result { 0 <= grain < grain_count and not is_in_rim(grain) }
+  claim every grain in result { is_in_box(grain) }
 
   blades = blades_of(cuts)
   joints = joints_among(blades)
@@ -102,7 +101,7 @@ fn Blade.stretch_from(self, corner: Int) -> Stretch {
 
 // The grains of the face that the outline passes between, without taking either.
 fn grains_by_tips(outline: [Point]) -> List<Int> {
-  claim every grain in result { 0 <= grain < grain_count and not is_in_rim(grain) }
+  claim every grain in result { is_in_box(grain) }
 
   flipped = outline.map(point => Point { x: point.y, y: point.x })
   pairs = row_crossings(outline).map(((x, y)) => [(x, y), (x + 1, y)])
@@ -116,16 +115,6 @@ fn grains_by_tips(outline: [Point]) -> List<Int> {
   }
 
   grains
-}
-
-fn face_grain(x: Int, y: Int) -> Int? {
-  claim if result is some(grain) { 0 <= grain < grain_count and not is_in_rim(grain) }
-
-  if -68 <= x <= 68 and -54 <= y <= 54 and is_in_face(Point { x: F64(x), y: F64(y) }) {
-    grain_at(x, y)
-  } else {
-    none
-  }
 }
 
 type Coordinate = Int where -half_width <= it <= half_width

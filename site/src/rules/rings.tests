@@ -4,6 +4,7 @@ import ../testing/carvings { four_moons }
 import ./blind_contest { blind_rounds }
 import ./contest { rounds }
 import ./cutters { CutSize, Cutter, Down, Turn }
+import ./grid { grain_at }
 import ./pumpkin { Pumpkin }
 import ./shell { Shell, by_grains_alone }
 import ./tracing { openings }

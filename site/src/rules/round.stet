@@ -51,6 +51,7 @@ pub fn Round.cutters(self) -> List<Cutter> {
 }
 
 pub fn Round.cut_limit(self) -> Size {
+  // This has its own 12, since that's the most that a dare's link can carry.
   claim result == if @days.is_empty() { 12 } else { @champion.size + 1 }
 
   if @is_free() { free_cut_limit } else { @champion.size + 1 }

@@ -15,7 +15,8 @@ pub type Shelf {
   // This is the one that was last entered or chosen.
   pub readonly on_card: Size? = none,
 }
-  // There's never a sixth pumpkin, one after a blue ribbon, or two with the same cuts.
+  // There's never a sixth pumpkin, one after a blue ribbon, or two with the same cuts. This file's
+  // claims have their own 5 and 88, so that a change to either constant is refused.
   claim @entries.size <= 5
   // allow(slow-guard): a shelf has five pumpkins at most.
   claim every later in 0..@entries.size {

@@ -1,7 +1,7 @@
 // The fresh shell, with its cuts made and its loose pieces gone.
 import ./cutters { Cut }
-import ./face { depth_in_face }
-import ./falling { held_grains, is_in_rim, is_joined }
+import ./face { depth_in_face, is_beyond_box, is_in_rim }
+import ./falling { held_grains, is_joined }
 import ./geometry { Point, bounds, depth_inside }
 import ./grid { grain_at, grain_count, half_height, half_width }
 import ./rings { ringed_grains }
@@ -259,7 +259,7 @@ spec fn spares_rim(depths: [Int]) -> Bool {
 
 fn depth_at(outline: [Point], x: Int, y: Int) -> Int {
   require -half_width <= x <= half_width and -half_height <= y <= half_height
-  claim if x.abs() > 68 or y.abs() > 54 { result <= 0 }
+  claim if is_beyond_box(x, y) { result <= 0 }
 
   point = Point { x: F64(x), y: F64(y) }
   min(in_parts(depth_inside(outline, point)), in_parts(depth_in_face(point)))

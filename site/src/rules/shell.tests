@@ -42,6 +42,7 @@ fn laps_round(outline: [Point], x: F64, y: F64) -> F64 {
   angle.abs() / tau
 }
 
+// This has its own numbers for the face, so that it would notice a change to those in face.stet.
 fn is_within(cut: Cut, x: F64, y: F64) -> Bool {
   (x.abs() / 68.0).powi(3) + (y.abs() / 54.0).powi(3) < 1.0
     and laps_round(cut.outline(), x, y) > 0.5

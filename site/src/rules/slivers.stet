@@ -1,6 +1,7 @@
 // A cut's edge runs between grains, so a grain that's just inside it keeps a sliver of shell. That
 // only counts if it belongs to the shell that stays, and not to a fallen piece or to thin air.
-import ./falling { is_in_rim, is_joined }
+import ./face { is_in_box }
+import ./falling { is_joined }
 import ./grid { columns, grain_count }
 
 // How deep one cut goes at each grain. It takes those where that's above 0.
@@ -16,7 +17,7 @@ const routes = [
 // corner. Any further, and a cut that's three grains clear of the shell could take a sliver away.
 // Any nearer, and the slivers in sharp corners would be lost.
 pub fn clings(bites: [Bite], is_held: [Bool], grain: Int) -> Bool {
-  proved require is_in_face(grain) and fill_grid(bites, is_held)
+  proved require is_in_box(grain) and fill_grid(bites, is_held)
   claim result == any route in routes { meets_shell(bites, is_held, grain, route.0, route.1) }
   claim if result { is_near_shell(is_held, grain) }
 
@@ -25,7 +26,7 @@ pub fn clings(bites: [Bite], is_held: [Bool], grain: Int) -> Bool {
 
 // Goes one or two steps by `first`, and then up to two by `second`.
 fn meets_shell(bites: [Bite], is_held: [Bool], grain: Int, first: Int, second: Int) -> Bool {
-  proved require is_in_face(grain) and fill_grid(bites, is_held)
+  proved require is_in_box(grain) and fill_grid(bites, is_held)
   proved require is_step(first) and is_step(second)
 
   for corner in [grain + first, grain + 2 * first] {
@@ -47,7 +48,6 @@ fn is_parted(bites: [Bite], grain: Int, other: Int) -> Bool {
 
 // The rest of this file is the proof.
 
-spec fn is_in_face(grain: Int) -> Bool { 0 <= grain < grain_count and not is_in_rim(grain) }
 spec fn is_step(step: Int) -> Bool { step.abs() == 1 or step.abs() == columns }
 
 pub spec fn is_near_shell(is_held: [Bool], grain: Int) -> Bool {
@@ -74,7 +74,7 @@ pub proof fn cutting_never_clings(
   is_held: [Bool],
   grain: Int,
 ) {
-  require is_in_face(grain) and fill_grid(bites, was_held) and fill_grid(more, is_held)
+  require is_in_box(grain) and fill_grid(bites, was_held) and fill_grid(more, is_held)
   require stays_parted(bites, more, grain)
   require every other in 0..grain_count { was_held[other] or not is_held[other] }
   claim if clings(more, is_held, grain) { clings(bites, was_held, grain) }
@@ -88,7 +88,7 @@ pub proof fn cutting_never_clings(
 
 // No part of a fallen piece clings, since the way from it would be all uncut shell.
 pub proof fn uncut_clings_only_if_held(bites: [Bite], is_cut: [Bool], is_held: [Bool], grain: Int) {
-  require is_in_face(grain) and fill_grid(bites, is_held) and is_cut.size == grain_count
+  require is_in_box(grain) and fill_grid(bites, is_held) and is_cut.size == grain_count
   require every other in 0..grain_count {
     is_cut[other] == any bite in bites { bite[other] > 0 }
   }

@@ -1,5 +1,5 @@
 // Traces smooth outlines round regions of grains.
-import ./falling { is_in_rim }
+import ./face { is_in_rim }
 import ./geometry { Outline, Point }
 import ./grid { columns, grain_count, place_of }
 import ./shell { Shell }

@@ -1,10 +1,13 @@
 // A small picture of where some cuts lie on the fresh pumpkin's face.
 import ../rules/cutters { Cut }
-import ../rules/face { face_edge }
+import ../rules/face { face_edge, face_half_height, face_half_width }
 import ../rules/geometry { Point }
 
+const face_box =
+  "{-face_half_width} {-face_half_height} {2 * face_half_width} {2 * face_half_height}"
+
 pub view Sketch(cuts: List<Cut>) {
-  <svg viewBox="-68 -54 136 108" aria-hidden="true">
+  <svg viewBox={face_box} aria-hidden="true">
     <polygon class="face" points={corners_of(face_edge)}/>
     for index, cut in cuts key index {
       <polygon class="cut" points={corners_of(cut.outline())}/>
