@@ -7,6 +7,8 @@ import ./grid { grain_at, grain_count, half_height, half_width }
 import ./rings { ringed_grains }
 import ./slivers { Bite, clings, stays_parted }
 
+part shell_proofs
+
 // Each grain has a depth, which is how far inside a cut it is. That places a cut's edge between two
 // grains, so that the edge is smooth. Depths are whole numbers, in these parts of a grain.
 pub const parts_a_grain = 64
@@ -66,11 +68,6 @@ pub fn Shell.solidity(self, grain: Int) -> F64 {
 
 fn solidity_at(depth: Int) -> F64 { (0.5 - F64(depth) / F64(2 * parts_a_grain)).clamp(0.0, 1.0) }
 
-proof fn deeper_is_less_solid(depth: Int, deeper: Int) {
-  require uncut <= depth <= deeper <= parts_a_grain
-  claim 0.0 <= solidity_at(deeper) <= solidity_at(depth)
-}
-
 // Where cuts overlap, the deepest counts.
 fn deepest(bites: [Bite]) -> List<Int> {
   require every bite in bites { bite.size == grain_count }
@@ -89,132 +86,6 @@ spec fn is_deepest(depth: Int, bites: [Bite], grain: Int) -> Bool {
   depth >= uncut
     and (every bite in bites { depth >= bite[grain] })
     and (depth == uncut or any bite in bites { depth == bite[grain] })
-}
-
-// Another cut leaves each grain as deep as it was, and as cut off from the others.
-proof fn more_cuts_bite_deeper(cuts: [Cut], more: [Cut], grain: Int) {
-  require every cut in cuts { more.has(cut) }
-  require 0 <= grain < grain_count
-  claim if Shell(cuts) returns before and Shell(more) returns after {
-    before.depths[grain] <= after.depths[grain]
-      and (after.depths[grain] >= parts_a_grain
-        or stays_parted(bites_of(cuts), bites_of(more), grain))
-  }
-
-  if Shell(cuts) returns _ and Shell(more) returns _ {
-    prove every other in 0..grain_count {
-      ringed_grains(more).has(other) or not ringed_grains(cuts).has(other)
-    } by {
-      rings.cutting_keeps_rings(cuts, more, other)
-    }
-
-    (ring, wider) = (ring_bite(ringed_grains(cuts)), ring_bite(ringed_grains(more)))
-    bites_deeper(bites_of(cuts), ring, bites_of(more), wider, grain)
-  }
-}
-
-proof fn bites_deeper(bites: [Bite], ring: Bite, more: [Bite], wider: Bite, grain: Int) {
-  require more.has(wider) and every bite in bites { more.has(bite) or bite == ring }
-  require ring.size == grain_count and every bite in more { bite.size == grain_count }
-  require 0 <= grain < grain_count and every other in 0..grain_count { ring[other] <= wider[other] }
-  claim deepest(bites)[grain] <= deepest(more)[grain]
-  claim wider[grain] > 0 or stays_parted(bites, more, grain)
-}
-
-pub proof fn same_cuts_same_shell(cuts: [Cut], others: [Cut]) {
-  require every cut in cuts { others.has(cut) }
-  require every cut in others { cuts.has(cut) }
-  claim identical(Shell(cuts), Shell(others))
-
-  if Shell(cuts) returns one and Shell(others) returns other {
-    prove every grain in 0..grain_count { one.depths[grain] == other.depths[grain] } by {
-      more_cuts_bite_deeper(cuts, others, grain)
-      more_cuts_bite_deeper(others, cuts, grain)
-    }
-
-    prove one.depths == other.depths and one.is_held == other.is_held
-    prove every grain in 0..grain_count { one.has_sliver[grain] == other.has_sliver[grain] } by {
-      if 0 < one.depths[grain] < parts_a_grain {
-        more_cuts_bite_deeper(cuts, others, grain)
-        more_cuts_bite_deeper(others, cuts, grain)
-        slivers.cutting_never_clings(
-          bites_of(cuts),
-          one.is_held,
-          bites_of(others),
-          other.is_held,
-          grain,
-        )
-        slivers.cutting_never_clings(
-          bites_of(others),
-          other.is_held,
-          bites_of(cuts),
-          one.is_held,
-          grain,
-        )
-      }
-    }
-  }
-}
-
-// Another cut never puts back shell that was cut out or had fallen.
-pub proof fn more_cuts_less_shell(cuts: [Cut], more: [Cut]) {
-  require every cut in cuts { more.has(cut) }
-  claim if Shell(cuts) returns before and Shell(more) returns after {
-    every grain in 0..grain_count { before.is_held[grain] or not after.is_held[grain] }
-  }
-
-  if Shell(cuts) returns before and Shell(more) returns after {
-    prove every grain in 0..grain_count { before.depths[grain] <= after.depths[grain] } by {
-      more_cuts_bite_deeper(cuts, more, grain)
-    }
-
-    prove every grain in 0..grain_count { before.is_held[grain] or not after.is_held[grain] } by {
-      falling.cutting_never_joins(cut_grains(before.depths), cut_grains(after.depths), grain)
-    }
-  }
-}
-
-// Nor does it add weight or strength anywhere. Shell that has fallen out has neither, even if it's
-// then cut through.
-pub proof fn more_cuts_less_solid(cuts: [Cut], more: [Cut], grain: Int) {
-  require every cut in cuts { more.has(cut) }
-  require 0 <= grain < grain_count
-  claim if Shell(cuts) returns before and Shell(more) returns after {
-    after.solidity(grain) <= before.solidity(grain)
-      and (not before.has_dropped(grain) or after.solidity(grain) == 0.0)
-  }
-
-  if Shell(cuts) returns before and Shell(more) returns after {
-    more_cuts_less_shell(cuts, more)
-    more_cuts_bite_deeper(cuts, more, grain)
-    if before.depths[grain] <= parts_a_grain {
-      deeper_is_less_solid(before.depths[grain], min(after.depths[grain], parts_a_grain))
-    }
-
-    if after.has_sliver[grain] {
-      slivers.cutting_never_clings(
-        bites_of(cuts),
-        before.is_held,
-        bites_of(more),
-        after.is_held,
-        grain,
-      )
-      slivers.uncut_clings_only_if_held(
-        bites_of(cuts),
-        cut_grains(before.depths),
-        before.is_held,
-        grain,
-      )
-    }
-  }
-}
-
-// There's no weight or strength in thin air, more than two grains from the shell that stays.
-pub proof fn air_is_not_solid(cuts: [Cut], grain: Int) {
-  require 0 <= grain < grain_count
-  claim if Shell(cuts) returns shell and shell.solidity(grain) != 0.0 {
-    slivers.is_near_shell(shell.is_held, grain)
-  }
 }
 
 fn bites_of(cuts: [Cut]) -> List<Bite> {

@@ -1,0 +1,135 @@
+// What is proved of shells, by comparing one carving with another.
+part of shell
+
+pub proof fn same_cuts_same_shell(cuts: [Cut], others: [Cut]) {
+  require every cut in cuts { others.has(cut) }
+  require every cut in others { cuts.has(cut) }
+  claim identical(Shell(cuts), Shell(others))
+
+  if Shell(cuts) returns one and Shell(others) returns other {
+    prove every grain in 0..grain_count { one.depths[grain] == other.depths[grain] } by {
+      more_cuts_bite_deeper(cuts, others, grain)
+      more_cuts_bite_deeper(others, cuts, grain)
+    }
+
+    prove one.depths == other.depths and one.is_held == other.is_held
+    prove every grain in 0..grain_count { one.has_sliver[grain] == other.has_sliver[grain] } by {
+      if 0 < one.depths[grain] < parts_a_grain {
+        more_cuts_bite_deeper(cuts, others, grain)
+        more_cuts_bite_deeper(others, cuts, grain)
+        slivers.cutting_never_clings(
+          bites_of(cuts),
+          one.is_held,
+          bites_of(others),
+          other.is_held,
+          grain,
+        )
+        slivers.cutting_never_clings(
+          bites_of(others),
+          other.is_held,
+          bites_of(cuts),
+          one.is_held,
+          grain,
+        )
+      }
+    }
+  }
+}
+
+// Another cut never puts back shell that was cut out or had fallen.
+pub proof fn more_cuts_less_shell(cuts: [Cut], more: [Cut]) {
+  require every cut in cuts { more.has(cut) }
+  claim if Shell(cuts) returns before and Shell(more) returns after {
+    every grain in 0..grain_count { before.is_held[grain] or not after.is_held[grain] }
+  }
+
+  if Shell(cuts) returns before and Shell(more) returns after {
+    prove every grain in 0..grain_count { before.depths[grain] <= after.depths[grain] } by {
+      more_cuts_bite_deeper(cuts, more, grain)
+    }
+
+    prove every grain in 0..grain_count { before.is_held[grain] or not after.is_held[grain] } by {
+      falling.cutting_never_joins(cut_grains(before.depths), cut_grains(after.depths), grain)
+    }
+  }
+}
+
+// Nor does it add weight or strength anywhere. Shell that has fallen out has neither, even if it's
+// then cut through.
+pub proof fn more_cuts_less_solid(cuts: [Cut], more: [Cut], grain: Int) {
+  require every cut in cuts { more.has(cut) }
+  require 0 <= grain < grain_count
+  claim if Shell(cuts) returns before and Shell(more) returns after {
+    after.solidity(grain) <= before.solidity(grain)
+      and (not before.has_dropped(grain) or after.solidity(grain) == 0.0)
+  }
+
+  if Shell(cuts) returns before and Shell(more) returns after {
+    more_cuts_less_shell(cuts, more)
+    more_cuts_bite_deeper(cuts, more, grain)
+    if before.depths[grain] <= parts_a_grain {
+      deeper_is_less_solid(before.depths[grain], min(after.depths[grain], parts_a_grain))
+    }
+
+    if after.has_sliver[grain] {
+      slivers.cutting_never_clings(
+        bites_of(cuts),
+        before.is_held,
+        bites_of(more),
+        after.is_held,
+        grain,
+      )
+      slivers.uncut_clings_only_if_held(
+        bites_of(cuts),
+        cut_grains(before.depths),
+        before.is_held,
+        grain,
+      )
+    }
+  }
+}
+
+// There's no weight or strength in thin air, more than two grains from the shell that stays.
+pub proof fn air_is_not_solid(cuts: [Cut], grain: Int) {
+  require 0 <= grain < grain_count
+  claim if Shell(cuts) returns shell and shell.solidity(grain) != 0.0 {
+    slivers.is_near_shell(shell.is_held, grain)
+  }
+}
+
+// The rest of this file is lemmas for those.
+
+proof fn deeper_is_less_solid(depth: Int, deeper: Int) {
+  require uncut <= depth <= deeper <= parts_a_grain
+  claim 0.0 <= solidity_at(deeper) <= solidity_at(depth)
+}
+
+// Another cut leaves each grain as deep as it was, and as cut off from the others.
+proof fn more_cuts_bite_deeper(cuts: [Cut], more: [Cut], grain: Int) {
+  require every cut in cuts { more.has(cut) }
+  require 0 <= grain < grain_count
+  claim if Shell(cuts) returns before and Shell(more) returns after {
+    before.depths[grain] <= after.depths[grain]
+      and (after.depths[grain] >= parts_a_grain
+        or stays_parted(bites_of(cuts), bites_of(more), grain))
+  }
+
+  if Shell(cuts) returns _ and Shell(more) returns _ {
+    prove every other in 0..grain_count {
+      ringed_grains(more).has(other) or not ringed_grains(cuts).has(other)
+    } by {
+      rings.cutting_keeps_rings(cuts, more, other)
+    }
+
+    (ring, wider) = (ring_bite(ringed_grains(cuts)), ring_bite(ringed_grains(more)))
+    bites_deeper(bites_of(cuts), ring, bites_of(more), wider, grain)
+  }
+}
+
+proof fn bites_deeper(bites: [Bite], ring: Bite, more: [Bite], wider: Bite, grain: Int) {
+  require more.has(wider) and every bite in bites { more.has(bite) or bite == ring }
+  require ring.size == grain_count and every bite in more { bite.size == grain_count }
+  require 0 <= grain < grain_count and every other in 0..grain_count { ring[other] <= wider[other] }
+  claim deepest(bites)[grain] <= deepest(more)[grain]
+  claim wider[grain] > 0 or stays_parted(bites, more, grain)
+}
