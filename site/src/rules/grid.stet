@@ -12,3 +12,6 @@ pub fn grain_at(x: Int, y: Int) -> Int { (y + half_height) * columns + x + half_
 pub fn place_of(grain: Int) -> Point {
   Point { x: F64(grain % columns - half_width), y: F64(grain / columns - half_height) }
 }
+
+// A depth inside a cut is a whole number of these parts of a grain.
+pub const parts_a_grain = 64

@@ -4,7 +4,7 @@
 import ./cutters { Cut }
 import ./face { depth_in_face, face_grain, is_in_box, is_in_face }
 import ./geometry { Outline, Point, crossing, depth_inside, meeting, shrunk }
-import ./grid { grain_count, half_width, place_of }
+import ./grid { grain_count, half_width, parts_a_grain, place_of }
 import ./loops { Link, Stretch, has_odd_loop }
 
 // A cut's outline, drawn in by a hair so that two which meet exactly don't touch.
@@ -103,6 +103,8 @@ fn Blade.stretch_from(self, corner: Int) -> Stretch {
 fn grains_by_tips(outline: [Point]) -> List<Int> {
   claim every grain in result { is_in_box(grain) }
 
+  // A tip can pass between neighbors in a row, or in a column. Swapping x and y makes the columns
+  // rows, so that one search finds both.
   flipped = outline.map(point => Point { x: point.y, y: point.x })
   pairs = row_crossings(outline).map(((x, y)) => [(x, y), (x + 1, y)])
     + row_crossings(flipped).map(((y, x)) => [(x, y), (x, y + 1)])
@@ -134,9 +136,13 @@ fn row_crossings(outline: [Point]) -> List<(Coordinate, Coordinate)> {
 
 fn floor_of(place: F64) -> Coordinate { place.floor().to_int_clamped(-half_width, half_width) }
 
-// A grain that's barely inside a cut is rounded onto its edge, and stays.
+// A bite's depths are rounded to whole parts, so a grain that's less than half a part inside a cut
+// is rounded onto its edge, and stays. This depth is safely more than that, and comes to 0.01
+// grains.
+const sure_depth = 0.64 / F64(parts_a_grain)
+
 fn surely_takes(outline: [Point], place: Point) -> Bool {
-  is_in_face(place) and min(depth_inside(outline, place), depth_in_face(place)) > 0.01
+  is_in_face(place) and min(depth_inside(outline, place), depth_in_face(place)) > sure_depth
 }
 
 // The rest of this file is the proof.

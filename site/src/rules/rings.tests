@@ -109,6 +109,9 @@ test "the thinnest tips hold a piece at a grain and a half, and drop it on overl
   }
 }
 
+// Which tips count decides which pieces fall, and so what some dares' portraits are.
+expect sure_depth == 0.01
+
 // A face is worked out from these two, so it's then the same on every day.
 fn expect_same_face(shell: Shell, other: Shell) {
   expect openings(shell) == openings(other)

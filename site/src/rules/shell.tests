@@ -1,11 +1,17 @@
 import math { tau }
 import ./face { face_edge }
-import ./grid { place_of }
+import ./geometry { Point, depth_inside }
+import ./grid { grain_at, place_of }
 
-// The shell that dares' portraits were first made from, which knows nothing of rings.
+// The shell that dares' portraits were first made from, which knows nothing of rings. rings.tests
+// compares with it, and it's here because only this module can build a Shell.
 pub fn by_grains_alone(cuts: [Cut]) -> Shell {
-  bites = cuts.map(cut => depths_of(cut))
-  depths = deepest(bites)
+  bites = Bites {
+    of_cuts: cuts.map(cut => bite_of(cut)),
+    of_rings: List.filled(grain_count, uncut),
+  }
+
+  depths = bites.deepest()
   is_held = held_grains(cut_grains(depths))
   has_sliver = List.filled_by(
     grain_count,

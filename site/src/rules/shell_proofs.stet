@@ -17,20 +17,8 @@ pub proof fn same_cuts_same_shell(cuts: [Cut], others: [Cut]) {
       if 0 < one.depths[grain] < parts_a_grain {
         more_cuts_bite_deeper(cuts, others, grain)
         more_cuts_bite_deeper(others, cuts, grain)
-        slivers.cutting_never_clings(
-          bites_of(cuts),
-          one.is_held,
-          bites_of(others),
-          other.is_held,
-          grain,
-        )
-        slivers.cutting_never_clings(
-          bites_of(others),
-          other.is_held,
-          bites_of(cuts),
-          one.is_held,
-          grain,
-        )
+        slivers.cutting_never_clings(Bites(cuts), one.is_held, Bites(others), other.is_held, grain)
+        slivers.cutting_never_clings(Bites(others), other.is_held, Bites(cuts), one.is_held, grain)
       }
     }
   }
@@ -72,15 +60,9 @@ pub proof fn more_cuts_less_solid(cuts: [Cut], more: [Cut], grain: Int) {
     }
 
     if after.has_sliver[grain] {
-      slivers.cutting_never_clings(
-        bites_of(cuts),
-        before.is_held,
-        bites_of(more),
-        after.is_held,
-        grain,
-      )
+      slivers.cutting_never_clings(Bites(cuts), before.is_held, Bites(more), after.is_held, grain)
       slivers.uncut_clings_only_if_held(
-        bites_of(cuts),
+        Bites(cuts),
         cut_grains(before.depths),
         before.is_held,
         grain,
@@ -110,26 +92,17 @@ proof fn more_cuts_bite_deeper(cuts: [Cut], more: [Cut], grain: Int) {
   require 0 <= grain < grain_count
   claim if Shell(cuts) returns before and Shell(more) returns after {
     before.depths[grain] <= after.depths[grain]
-      and (after.depths[grain] >= parts_a_grain
-        or stays_parted(bites_of(cuts), bites_of(more), grain))
+      and (after.depths[grain] >= parts_a_grain or stays_parted(Bites(cuts), Bites(more), grain))
   }
 
   if Shell(cuts) returns _ and Shell(more) returns _ {
-    prove every other in 0..grain_count {
-      ringed_grains(more).has(other) or not ringed_grains(cuts).has(other)
-    } by {
-      rings.cutting_keeps_rings(cuts, more, other)
-    }
-
-    (ring, wider) = (ring_bite(ringed_grains(cuts)), ring_bite(ringed_grains(more)))
-    bites_deeper(bites_of(cuts), ring, bites_of(more), wider, grain)
+    bites.cutting_keeps_bites(cuts, more)
+    bites_deeper(Bites(cuts), Bites(more), grain)
   }
 }
 
-proof fn bites_deeper(bites: [Bite], ring: Bite, more: [Bite], wider: Bite, grain: Int) {
-  require more.has(wider) and every bite in bites { more.has(bite) or bite == ring }
-  require ring.size == grain_count and every bite in more { bite.size == grain_count }
-  require 0 <= grain < grain_count and every other in 0..grain_count { ring[other] <= wider[other] }
-  claim deepest(bites)[grain] <= deepest(more)[grain]
-  claim wider[grain] > 0 or stays_parted(bites, more, grain)
+proof fn bites_deeper(fewer: Bites, more: Bites, grain: Int) {
+  require is_kept_in(fewer, more) and 0 <= grain < grain_count
+  claim fewer.deepest()[grain] <= more.deepest()[grain]
+  claim more.of_rings[grain] > 0 or stays_parted(fewer, more, grain)
 }

@@ -1,11 +1,9 @@
 // A cut's edge runs between grains, so a grain that's just inside it keeps a sliver of shell. That
 // only counts if it belongs to the shell that stays, and not to a fallen piece or to thin air.
+import ./bites { Bites }
 import ./face { is_in_box }
 import ./falling { is_joined }
 import ./grid { columns, grain_count }
-
-// How deep one cut goes at each grain. It takes those where that's above 0.
-pub type Bite = List<Int>
 
 // Each way to set off from a grain, with each way to turn from there.
 const routes = [
@@ -16,8 +14,8 @@ const routes = [
 // Whether there's shell that stays up to two grains across and two down, with a way to it round one
 // corner. Any further, and a cut that's three grains clear of the shell could take a sliver away.
 // Any nearer, and the slivers in sharp corners would be lost.
-pub fn clings(bites: [Bite], is_held: [Bool], grain: Int) -> Bool {
-  proved require is_in_box(grain) and fill_grid(bites, is_held)
+pub fn clings(bites: Bites, is_held: [Bool], grain: Int) -> Bool {
+  proved require is_in_box(grain) and is_held.size == grain_count
   claim result == any route in routes { meets_shell(bites, is_held, grain, route.0, route.1) }
   claim if result { is_near_shell(is_held, grain) }
 
@@ -25,8 +23,8 @@ pub fn clings(bites: [Bite], is_held: [Bool], grain: Int) -> Bool {
 }
 
 // Goes one or two steps by `first`, and then up to two by `second`.
-fn meets_shell(bites: [Bite], is_held: [Bool], grain: Int, first: Int, second: Int) -> Bool {
-  proved require is_in_box(grain) and fill_grid(bites, is_held)
+fn meets_shell(bites: Bites, is_held: [Bool], grain: Int, first: Int, second: Int) -> Bool {
+  proved require is_in_box(grain) and is_held.size == grain_count
   proved require is_step(first) and is_step(second)
 
   for corner in [grain + first, grain + 2 * first] {
@@ -38,12 +36,13 @@ fn meets_shell(bites: [Bite], is_held: [Bool], grain: Int, first: Int, second: I
   false
 }
 
-// A way can't cross a cut that spared the grain. That cut might have dropped it, and cutting a
+// A way can't cross a bite that spared the grain. That bite might have dropped it, and cutting a
 // fallen piece would then bring some of it back.
-fn is_parted(bites: [Bite], grain: Int, other: Int) -> Bool {
-  proved require every bite in bites { 0 <= grain < bite.size and 0 <= other < bite.size }
+fn is_parted(bites: Bites, grain: Int, other: Int) -> Bool {
+  proved require 0 <= grain < grain_count and 0 <= other < grain_count
 
-  bites.any(bite => bite[other] > 0 and bite[grain] <= 0)
+  bites.of_cuts.any(bite => bite[other] > 0 and bite[grain] <= 0)
+    or (bites.of_rings[other] > 0 and bites.of_rings[grain] <= 0)
 }
 
 // The rest of this file is the proof.
@@ -56,11 +55,7 @@ pub spec fn is_near_shell(is_held: [Bool], grain: Int) -> Bool {
   }
 }
 
-spec fn fill_grid(bites: [Bite], is_held: [Bool]) -> Bool {
-  is_held.size == grain_count and every bite in bites { bite.size == grain_count }
-}
-
-pub spec fn stays_parted(bites: [Bite], more: [Bite], grain: Int) -> Bool {
+pub spec fn stays_parted(bites: Bites, more: Bites, grain: Int) -> Bool {
   every other in 0..grain_count {
     if is_parted(bites, grain, other) { is_parted(more, grain, other) }
   }
@@ -68,13 +63,13 @@ pub spec fn stays_parted(bites: [Bite], more: [Bite], grain: Int) -> Bool {
 
 // What clings after more cutting clung before it.
 pub proof fn cutting_never_clings(
-  bites: [Bite],
+  bites: Bites,
   was_held: [Bool],
-  more: [Bite],
+  more: Bites,
   is_held: [Bool],
   grain: Int,
 ) {
-  require is_in_box(grain) and fill_grid(bites, was_held) and fill_grid(more, is_held)
+  require is_in_box(grain) and was_held.size == grain_count and is_held.size == grain_count
   require stays_parted(bites, more, grain)
   require every other in 0..grain_count { was_held[other] or not is_held[other] }
   claim if clings(more, is_held, grain) { clings(bites, was_held, grain) }
@@ -87,10 +82,10 @@ pub proof fn cutting_never_clings(
 }
 
 // No part of a fallen piece clings, since the way from it would be all uncut shell.
-pub proof fn uncut_clings_only_if_held(bites: [Bite], is_cut: [Bool], is_held: [Bool], grain: Int) {
-  require is_in_box(grain) and fill_grid(bites, is_held) and is_cut.size == grain_count
+pub proof fn uncut_clings_only_if_held(bites: Bites, is_cut: [Bool], is_held: [Bool], grain: Int) {
+  require is_in_box(grain) and is_held.size == grain_count and is_cut.size == grain_count
   require every other in 0..grain_count {
-    is_cut[other] == any bite in bites { bite[other] > 0 }
+    is_cut[other] == (bites.of_rings[other] > 0 or any bite in bites.of_cuts { bite[other] > 0 })
   }
 
   require every other in 0..grain_count { is_held[other] == is_joined(is_cut, other) }
