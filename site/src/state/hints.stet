@@ -6,7 +6,12 @@ import ./workshop
 
 var asked_for: Cut? = none
 
-pub live next = if blind.is_on { none } else { workshop.round.next_hint(workshop.bench.cuts) }
+pub live next = if blind.phase == :under_way {
+  none
+} else {
+  workshop.round.next_hint(workshop.bench.cuts)
+}
+
 pub live shown = if @asked_for == @next { @next } else { none }
 
 pub fn ask() {

@@ -17,7 +17,7 @@ pub live best = if workshop.round.is_blind() {
 }
 
 pub live can_call = if workshop.round.is_blind() {
-  blind.entered.can_enter(workshop.bench.cuts)
+  blind.can_enter
 } else {
   not workshop.bench.cuts.is_empty()
 }

@@ -35,7 +35,7 @@ pub view BlindBoard(on.close) {
 }
 
 view Tile(number: Int, round: Round, on.choose) {
-  used = shelves.shelf_in(round.id).entries.size
+  used = blind.pumpkins_used_in(round.id)
   won = ribbon_for(blind.marked_in(round.id).best())
   prize = if won is some(ribbon) { ", {ribbon.name} ribbon" } else { "" }
 

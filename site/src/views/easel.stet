@@ -11,7 +11,7 @@ import ../state/workshop
 pub view Easel() {
   <div class="portraits">
     for index, portrait in workshop.portraits key portrait.day {
-      if blind.is_on {
+      if blind.phase == :under_way {
         <BlindCard portrait={portrait}/>
       } else {
         <PortraitCard portrait={portrait} carved={workshop.carved} mark={workshop.marks[index]}/>
@@ -34,11 +34,16 @@ view BlindCard(portrait: Portrait) {
     portrait={portrait}
     carved={@carved}
     mark={@entry?.mark}
-    number={blind.marked.on_card.map(index => index + 1)}
+    pumpkin_number={blind.marked.on_card.map(index => index + 1)}
   />
 }
 
-pub view PortraitCard(portrait: Portrait, carved: Pumpkin, mark: Percent?, number: Int? = none) {
+pub view PortraitCard(
+  portrait: Portrait,
+  carved: Pumpkin,
+  mark: Percent?,
+  pumpkin_number: Int? = none,
+) {
   var surface: HTMLCanvasElement? = none
 
   task repaint {
@@ -64,7 +69,7 @@ pub view PortraitCard(portrait: Portrait, carved: Pumpkin, mark: Percent?, numbe
       on.mount={@surface = element}
     ></canvas>
     <span class="day">{day_name(portrait.day)}</span>
-    if number is some(entered) { <span class="whose">"Pumpkin {entered}"</span> }
+    if pumpkin_number is some(number) { <span class="whose">"Pumpkin {number}"</span> }
     if mark is some(percent) { <span class="mark">"{percent}% alike"</span> }
   </button>
 }

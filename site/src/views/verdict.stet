@@ -54,7 +54,7 @@ pub view JudgesTable() {
       "Call the judge"
     </button>
   </div>
-  if is_blind and not blind.is_on { <Ending/> }
+  if blind.phase == :ended { <Ending/> }
   if judging.verdict is some(verdict) { <Announcement verdict={verdict}/> }
 }
 
@@ -80,7 +80,7 @@ view Announcement(verdict: Verdict) {
     if Ribbon.all.first_where(ribbon => ribbon.needs > verdict.points) is some(next) {
       <p class="muted">"The {next.name} ribbon takes {next.needs}% on every portrait."</p>
     }
-    if workshop.round.is_blind() and not blind.is_on { <p>"That ends the round."</p> }
+    if blind.phase == :ended { <p>"That ends the round."</p> }
     <footer>
       <button
         on.click={
