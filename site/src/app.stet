@@ -28,7 +28,7 @@ claim never uses shelves.enter_pumpkin except [judging.call_the_judge]
 claim never uses shelves.keep_shelf except [shelves.enter_pumpkin, shelves.put_on_card]
 
 // Cuts are only saved by the function that first takes up what other tabs have carved.
-claim never uses saved.keep_cuts except [workshop.save]
+claim never uses saved.keep_cuts except [workshop.save_cuts]
 
 // Pictures are only saved by the function that keeps to a blind round's rules.
 claim never uses Camera except [camera.take_picture]

@@ -44,7 +44,7 @@ pub fn take_picture(take round: Round, take cuts: List<Cut>, take marked: Shelf)
   // It stores nothing, and doesn't change the cuts, end a step to undo or go to another day.
   claim never uses Storage
   claim never uses workshop.set_bench
-  claim never uses workshop.settle
+  claim never uses workshop.commit
   claim never uses calendar.go_to
 
   if not can_picture(round, cuts, marked) { return }

@@ -57,17 +57,17 @@ pub fn is_available(command: Command) -> Bool {
 pub fn run(command: Command) {
   hand = workshop.bench.hand
   match command {
-    :left => workshop.adjust(hand.moved_to(hand.x - 1, hand.y))
-    :right => workshop.adjust(hand.moved_to(hand.x + 1, hand.y))
-    :up => workshop.adjust(hand.moved_to(hand.x, hand.y - 1))
-    :down => workshop.adjust(hand.moved_to(hand.x, hand.y + 1))
-    :turn_left => workshop.reshape(hand.turned_to(hand.turn - 1))
-    :turn_right => workshop.reshape(hand.turned_to(hand.turn + 1))
-    :grow => workshop.reshape(hand.sized(hand.size + 1))
-    :shrink => workshop.reshape(hand.sized(hand.size - 1))
+    :left => workshop.commit_pose(hand.moved_to(hand.x - 1, hand.y))
+    :right => workshop.commit_pose(hand.moved_to(hand.x + 1, hand.y))
+    :up => workshop.commit_pose(hand.moved_to(hand.x, hand.y - 1))
+    :down => workshop.commit_pose(hand.moved_to(hand.x, hand.y + 1))
+    :turn_left => workshop.commit_pose_unless_held(hand.turned_to(hand.turn - 1))
+    :turn_right => workshop.commit_pose_unless_held(hand.turned_to(hand.turn + 1))
+    :grow => workshop.commit_pose_unless_held(hand.sized(hand.size + 1))
+    :shrink => workshop.commit_pose_unless_held(hand.sized(hand.size - 1))
     :mirror => workshop.mirror()
     :remove => workshop.remove()
-    :let_go => if workshop.held_by is none { workshop.let_go() } else { workshop.cancel() }
+    :let_go => if workshop.held_by is none { workshop.let_go() } else { workshop.discard() }
     :day_before => calendar.go_to(max(calendar.day - 1, 0))
     :day_after => calendar.go_to(min(calendar.day + 1, last_day))
     :undo => workshop.undo()

@@ -51,11 +51,11 @@ pub fn move(event: PointerEvent) {
 }
 
 pub fn lift(event: PointerEvent) {
-  if is_dragging(event) { workshop.settle() }
+  if is_dragging(event) { workshop.commit() }
 }
 
 pub fn interrupt(event: PointerEvent) {
-  if is_dragging(event) { workshop.cancel() }
+  if is_dragging(event) { workshop.discard() }
 }
 
 pub fn leave() { @hover = none }
@@ -69,6 +69,6 @@ task stop_on_blur {
   loop {
     await Window.wait_for(["blur"])
     sliding.interrupt()
-    workshop.settle()
+    workshop.commit()
   }
 }

@@ -27,7 +27,7 @@ pub fn set(setting: Setting) {
 
 fn try_setting(setting: Setting) {
   hand = workshop.bench.hand
-  workshop.try_pose(match setting {
+  workshop.draft_pose(match setting {
     :turn(turn) => Cut { ..hand, turn }
     :size(size) => hand.sized(size)
   })
@@ -58,13 +58,13 @@ pub fn lift() {
   if @touch is none | some(:lost) { return }
   start_dragging()
   @touch = none
-  workshop.settle()
+  workshop.commit()
 }
 
 pub fn interrupt() {
   if @touch is none { return }
   @touch = :lost
-  workshop.cancel()
+  workshop.discard()
 }
 
 pub fn forget_lost_touch() {

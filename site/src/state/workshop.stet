@@ -1,4 +1,8 @@
 // The pumpkin that's being carved, and every way to change it.
+//
+// A change begins as a draft, which shows at once but isn't saved. `commit` ends it as one step to
+// undo, and `discard` takes it back. The functions named `draft_` leave it open, and every tool
+// commits it.
 import extra/undo { History }
 import ../rules/bench { Bench }
 import ../rules/cutters { Cut, Cutter }
@@ -39,10 +43,15 @@ fn set_bench(take changed: Bench) {
   @bench = changed
 }
 
-fn carve(work: fn(edit Bench)) {
+fn draft_change(work: fn(edit Bench)) {
   var changed = @bench
   work(edit changed)
   set_bench(changed)
+}
+
+fn commit_change(work: fn(edit Bench)) {
+  draft_change(work)
+  commit()
 }
 
 pub fn open(chosen: Round) {
@@ -58,91 +67,83 @@ pub fn catch_up() {
   if saved_bench(@round).cuts != @settled.cuts { open(@round) }
 }
 
-// Ends a change, so that it stands as one step to undo.
-pub fn settle() {
+// Ends the draft and saves it. If it changed the cuts, it stands as one step to undo.
+pub fn commit() {
   @held_by = none
   if @bench.cuts != @settled.cuts { @history.record(@settled) }
-  save()
+  save_cuts()
 }
 
-fn save() {
+// Saves the cuts and starts a new draft from them, but adds no step to undo.
+fn save_cuts() {
   saved.read_again()
   if @bench.cuts != @settled.cuts { saved.keep_cuts(@round.id, @bench.cuts) }
   @settled = @bench
 }
 
-// Takes back a drag that was interrupted.
-pub fn cancel() {
+// Takes back the whole draft, as when a drag is interrupted.
+pub fn discard() {
   @held_by = none
   set_bench(@settled)
 }
 
 pub fn pick_up(cutter: Cutter) {
   @bench.pick_up(cutter)
-  settle()
+  commit()
 }
 
 pub fn let_go() {
   @bench.let_go()
-  settle()
+  commit()
 }
 
 pub fn select(index: Int) {
   @bench.select(index)
-  settle()
+  commit()
 }
 
-pub fn stamp_in_middle() {
-  carve(it => it.stamp(Point { x: 0.0, y: 0.0 }))
-  settle()
+pub fn stamp_in_middle() { commit_change(it => it.stamp(Point { x: 0.0, y: 0.0 })) }
+
+// Moves, turns or sizes the cutter.
+pub fn draft_pose(pose: Cut) { draft_change(it => it.adjust(pose)) }
+
+pub fn commit_pose(pose: Cut) {
+  draft_pose(pose)
+  commit()
 }
 
-// Moves, turns or sizes the cutter as part of a change that isn't over yet.
-pub fn try_pose(pose: Cut) { carve(it => it.adjust(pose)) }
-
-pub fn adjust(pose: Cut) {
-  try_pose(pose)
-  settle()
+// While a pointer holds the cut, the new pose is part of its drag, which goes on.
+pub fn commit_pose_unless_held(pose: Cut) {
+  draft_pose(pose)
+  if @held_by is none { commit() }
 }
 
-// Turns or sizes the cutter. In a drag, that's part of the drag, which goes on.
-pub fn reshape(pose: Cut) {
-  try_pose(pose)
-  if @held_by is none { settle() }
-}
+pub fn mirror() { commit_change(it => it.mirror()) }
 
-pub fn mirror() {
-  carve(it => it.mirror())
-  settle()
-}
-
-pub fn remove() {
-  carve(it => it.remove())
-  settle()
-}
+pub fn remove() { commit_change(it => it.remove()) }
 
 pub fn start_over() { start_from(@round.first_cuts()) }
 
 pub fn start_from(earlier: [Cut]) {
   set_bench(@round.bench_with(earlier))
-  settle()
+  commit()
 }
 
 pub fn undo() {
-  settle()
-  carve(it => @history.undo(edit it))
-  save()
+  commit()
+  draft_change(it => @history.undo(edit it))
+  save_cuts()
 }
 
 pub fn redo() {
-  settle()
-  carve(it => @history.redo(edit it))
-  save()
+  commit()
+  draft_change(it => @history.redo(edit it))
+  save_cuts()
 }
 
 pub fn start_stamping(pointer: Point) {
   if @bench.is_full() { return let_go() }
-  carve(it => it.stamp(pointer))
+  draft_change(it => it.stamp(pointer))
   @held_by = :carrying(Point { x: 0.0, y: 0.0 })
 }
 
@@ -154,5 +155,5 @@ pub fn start_carrying(index: Int, pointer: Point) {
 pub fn start_turning() { @held_by = :turning }
 
 pub fn drag_to(pointer: Point) {
-  if @held_by is some(held) { try_pose(held.dragged(@bench.hand, pointer)) }
+  if @held_by is some(held) { draft_pose(held.dragged(@bench.hand, pointer)) }
 }

@@ -23,7 +23,7 @@ pub view Adjustments() {
         max={half_turn}
         value={hand.turn}
         on.input={sliding.set(:turn(value))}
-        on.change={workshop.settle()}
+        on.change={workshop.commit()}
         on.pointerdown={sliding.press(event)}
       />
       <span class="reading" id="turn">"{hand.degrees()}°"</span>
@@ -36,7 +36,7 @@ pub view Adjustments() {
         max={largest_size}
         value={hand.size}
         on.input={sliding.set(:size(value))}
-        on.change={workshop.settle()}
+        on.change={workshop.commit()}
         on.pointerdown={sliding.press(event)}
       />
       <span class="reading" id="size">"{hand.size}"</span>
