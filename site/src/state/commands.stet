@@ -47,7 +47,7 @@ pub fn is_available(command: Command) -> Bool {
     :left | :right | :up | :down | :remove | :let_go => workshop.bench.selected is not none
     :turn_left | :turn_right | :grow | :shrink => true
     :mirror => workshop.bench.can_mirror()
-    :day_before | :day_after => workshop.held_by is none
+    :day_before | :day_after => not workshop.is_cut_held
     :undo => workshop.can_undo
     :redo => workshop.can_redo
     :start_over => workshop.bench.cuts != workshop.round.first_cuts()
@@ -67,7 +67,7 @@ pub fn run(command: Command) {
     :shrink => workshop.commit_pose_unless_held(hand.sized(hand.size - 1))
     :mirror => workshop.mirror()
     :remove => workshop.remove()
-    :let_go => if workshop.held_by is none { workshop.let_go() } else { workshop.discard() }
+    :let_go => if workshop.is_cut_held { workshop.discard() } else { workshop.let_go() }
     :day_before => calendar.go_to(max(calendar.day - 1, 0))
     :day_after => calendar.go_to(min(calendar.day + 1, last_day))
     :undo => workshop.undo()

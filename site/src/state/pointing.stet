@@ -1,19 +1,16 @@
 // What a mouse, a pen or a finger does on the pumpkin.
 import ../paint/scenery { frame }
+import ../rules/draft { CutHold }
 import ../rules/face { face_edge }
 import ../rules/geometry { Point, depth_inside }
-import ../rules/grip { knob_of }
+import ../rules/grip { Grip, knob_of }
 import ./calendar
-import ./sliding
 import ./workshop
 
 pub type Target = nothing | aged_pumpkin | knob | cut(Int) | bare_shell
 
 // Where the pointer is, unless it's a finger or has left the picture.
 pub var hover: Point? = none
-
-// Only the pointer that began a drag can go on with it.
-var dragging_id = 0
 
 const mouse_reach = 5.0
 const finger_reach = 9.0
@@ -32,43 +29,48 @@ fn target_at(point: Point, knob_reach: F64) -> Target {
 }
 
 pub fn press(event: PointerEvent) {
-  if event.button != 0 or workshop.held_by is not none { return }
-  @dragging_id = event.id
+  if event.button != 0 or workshop.is_cut_held { return }
   point = frame.point_under(event)
   match target_at(point, if event.touch { finger_reach } else { mouse_reach }) {
     :nothing => workshop.let_go()
     :aged_pumpkin => calendar.jump_to(0)
-    :knob => workshop.start_turning()
-    :cut(index) => workshop.start_carrying(index, point)
-    :bare_shell => workshop.start_stamping(point)
+    :knob => take_hold(event, :turning)
+    :cut(index) => {
+      workshop.select(index)
+      take_hold(event, :carrying(workshop.bench.hand.middle().minus(point)))
+    }
+    :bare_shell if workshop.bench.is_full() => workshop.let_go()
+    :bare_shell => {
+      workshop.draft_stamp(point)
+      take_hold(event, :carrying(Point { x: 0.0, y: 0.0 }))
+    }
   }
+}
+
+fn take_hold(event: PointerEvent, grip: Grip) {
+  workshop.hold_cut(CutHold { pointer_id: event.id, grip })
+}
+
+// How this pointer holds the cut, if it's the one that does.
+fn grip_of(event: PointerEvent) -> Grip? {
+  hold = try workshop.draft.on_cut
+  if hold.pointer_id == event.id { hold.grip } else { none }
 }
 
 pub fn move(event: PointerEvent) {
   point = frame.point_under(event)
   @hover = if event.touch { none } else { point }
-  if is_dragging(event) { workshop.drag_to(point) }
+  if grip_of(event) is some(grip) {
+    workshop.draft_pose(grip.dragged(workshop.bench.hand, point))
+  }
 }
 
 pub fn lift(event: PointerEvent) {
-  if is_dragging(event) { workshop.commit() }
+  if grip_of(event) is not none { workshop.commit() }
 }
 
 pub fn interrupt(event: PointerEvent) {
-  if is_dragging(event) { workshop.discard() }
+  if grip_of(event) is not none { workshop.discard() }
 }
 
 pub fn leave() { @hover = none }
-
-fn is_dragging(event: PointerEvent) -> Bool {
-  workshop.held_by is not none and event.id == @dragging_id
-}
-
-// A button that's let go in another window may never be reported.
-task stop_on_blur {
-  loop {
-    await Window.wait_for(["blur"])
-    sliding.interrupt()
-    workshop.commit()
-  }
-}

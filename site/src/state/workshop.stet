@@ -6,8 +6,8 @@
 import extra/undo { History }
 import ../rules/bench { Bench }
 import ../rules/cutters { Cut, Cutter }
+import ../rules/draft { CutHold, Draft, SliderHold }
 import ../rules/geometry { Point }
-import ../rules/grip { Grip }
 import ../rules/judge
 import ../rules/pumpkin { Pumpkin }
 import ../rules/round { Round }
@@ -17,15 +17,13 @@ import ./saved
 
 pub var round = address.requested_round()
 pub var bench = saved_bench(@round)
-
-// This is the bench as it was before the drag that's under way, if there is one.
-var settled = @bench
-pub var held_by: Grip? = none
+pub var draft = Draft { before: @bench }
 var history = History<Bench>.new(200)
 
 // However a round was reached, and whatever has been undone, the bench is that round's.
 tested claim @bench.cutters == @round.cutters() and @bench.limit == @round.cut_limit()
 
+pub live is_cut_held = @draft.on_cut is not none
 pub live can_undo = @history.can_undo()
 pub live can_redo = @history.can_redo()
 
@@ -57,34 +55,56 @@ fn commit_change(work: fn(edit Bench)) {
 pub fn open(chosen: Round) {
   @round = chosen
   set_bench(saved_bench(chosen))
-  @settled = @bench
-  @held_by = none
+  @draft.before = @bench
+  @draft.on_cut = none
   @history.clear()
 }
 
 // Takes up what another tab has carved in this round. Undo starts afresh, or it would erase that.
 pub fn catch_up() {
-  if saved_bench(@round).cuts != @settled.cuts { open(@round) }
+  if saved_bench(@round).cuts != @draft.before.cuts { open(@round) }
 }
 
 // Ends the draft and saves it. If it changed the cuts, it stands as one step to undo.
 pub fn commit() {
-  @held_by = none
-  if @bench.cuts != @settled.cuts { @history.record(@settled) }
+  @draft.on_cut = none
+  if @bench.cuts != @draft.before.cuts { @history.record(@draft.before) }
   save_cuts()
 }
 
 // Saves the cuts and starts a new draft from them, but adds no step to undo.
 fn save_cuts() {
   saved.read_again()
-  if @bench.cuts != @settled.cuts { saved.keep_cuts(@round.id, @bench.cuts) }
-  @settled = @bench
+  if @bench.cuts != @draft.before.cuts { saved.keep_cuts(@round.id, @bench.cuts) }
+  @draft.before = @bench
 }
 
 // Takes back the whole draft, as when a drag is interrupted.
 pub fn discard() {
-  @held_by = none
-  set_bench(@settled)
+  @draft.on_cut = none
+  set_bench(@draft.before)
+}
+
+// A hold on a cut ends with the draft. One on a slider lasts until its finger has gone, since the
+// browser goes on moving the slider for as long as that.
+pub fn hold_cut(hold: CutHold) { @draft.on_cut = hold }
+pub fn hold_slider(hold: SliderHold?) { @draft.on_slider = hold }
+
+// Takes back the draft if a finger is on a slider.
+pub fn interrupt_slider() {
+  if @draft.on_slider is none { return }
+  @draft.on_slider = :lost
+  discard()
+}
+
+// A button that's let go in another window may never be reported. So a drag on the pumpkin ends
+// where it is, while a touch on a slider is taken back.
+task end_draft_on_blur {
+  loop {
+    await Window.wait_for(["blur"])
+    interrupt_slider()
+    commit()
+  }
 }
 
 pub fn pick_up(cutter: Cutter) {
@@ -102,6 +122,8 @@ pub fn select(index: Int) {
   commit()
 }
 
+pub fn draft_stamp(place: Point) { draft_change(it => it.stamp(place)) }
+
 pub fn stamp_in_middle() { commit_change(it => it.stamp(Point { x: 0.0, y: 0.0 })) }
 
 // Moves, turns or sizes the cutter.
@@ -115,7 +137,7 @@ pub fn commit_pose(pose: Cut) {
 // While a pointer holds the cut, the new pose is part of its drag, which goes on.
 pub fn commit_pose_unless_held(pose: Cut) {
   draft_pose(pose)
-  if @held_by is none { commit() }
+  if not @is_cut_held { commit() }
 }
 
 pub fn mirror() { commit_change(it => it.mirror()) }
@@ -139,21 +161,4 @@ pub fn redo() {
   commit()
   draft_change(it => @history.redo(edit it))
   save_cuts()
-}
-
-pub fn start_stamping(pointer: Point) {
-  if @bench.is_full() { return let_go() }
-  draft_change(it => it.stamp(pointer))
-  @held_by = :carrying(Point { x: 0.0, y: 0.0 })
-}
-
-pub fn start_carrying(index: Int, pointer: Point) {
-  select(index)
-  @held_by = :carrying(@bench.hand.middle().minus(pointer))
-}
-
-pub fn start_turning() { @held_by = :turning }
-
-pub fn drag_to(pointer: Point) {
-  if @held_by is some(held) { draft_pose(held.dragged(@bench.hand, pointer)) }
 }

@@ -18,13 +18,13 @@ import ./rosette { Rosette }
 live ghost: Cut? = ghost_cut()
 
 fn ghost_cut() -> Cut? {
-  if pointing.hovered != :bare_shell or workshop.held_by is not none { return none }
+  if pointing.hovered != :bare_shell or workshop.is_cut_held { return none }
   if workshop.bench.is_full() { return none }
   workshop.bench.hand.moved_near(try pointing.hover)
 }
 
 live cursor: Literal = match pointing.hovered {
-  _ if workshop.held_by is not none => "grabbing"
+  _ if workshop.is_cut_held => "grabbing"
   :knob | :cut(_) => "grab"
   :aged_pumpkin => "pointer"
   :bare_shell => if workshop.bench.is_full() { "not-allowed" } else { "crosshair" }

@@ -59,7 +59,7 @@ view Slider(label: Str, children: view()) {
   <label
     on.pointermove={sliding.move(event)}
     on.pointerup={sliding.lift()}
-    on.pointercancel={sliding.interrupt()}
+    on.pointercancel={workshop.interrupt_slider()}
     on.touchend={sliding.forget_lost_touch()}
     on.touchcancel={sliding.forget_lost_touch()}
     on.keydown={
