@@ -3,8 +3,8 @@ import ./bench { Bench }
 import ./cutters { Turn }
 import ./grip { Grip }
 
-// One finger can hold a cut while another holds a slider. They then share the draft, so it's kept or
-// taken back as a whole.
+// One finger can hold a cut while another holds a slider. They then share the draft, so it's kept
+// or taken back as a whole.
 pub data Draft {
   // The bench as the last step left it.
   before: Bench,

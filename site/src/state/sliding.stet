@@ -52,6 +52,7 @@ pub fn lift() {
   workshop.commit()
 }
 
+// A slider is deaf while its touch is lost, so this lets it be set again.
 pub fn forget_lost_touch() {
   if @hold is some(:lost) { workshop.hold_slider(none) }
 }

@@ -14,33 +14,25 @@ pub view Adjustments() {
     <h2>
       if workshop.bench.selected is none { "Next cut" } else { "This cut" }
     </h2>
-    <Slider label="Turn">
-      <input
-        type="range"
-        aria-label="Turn"
-        aria-valuetext="{hand.degrees()} degrees"
-        min={-half_turn}
-        max={half_turn}
-        value={hand.turn}
-        on.input={sliding.set(:turn(value))}
-        on.change={workshop.commit()}
-        on.pointerdown={sliding.press(event)}
-      />
-      <span class="reading" id="turn">"{hand.degrees()}°"</span>
-    </Slider>
-    <Slider label="Size">
-      <input
-        type="range"
-        aria-label="Size"
-        min="1"
-        max={largest_size}
-        value={hand.size}
-        on.input={sliding.set(:size(value))}
-        on.change={workshop.commit()}
-        on.pointerdown={sliding.press(event)}
-      />
-      <span class="reading" id="size">"{hand.size}"</span>
-    </Slider>
+    <Slider
+      id="turn"
+      label="Turn"
+      least={-half_turn}
+      most={half_turn}
+      position={hand.turn}
+      reading="{hand.degrees()}°"
+      spoken="{hand.degrees()} degrees"
+      on.slide={sliding.set(:turn(value))}
+    />
+    <Slider
+      id="size"
+      label="Size"
+      least={1}
+      most={largest_size}
+      position={hand.size}
+      reading="{hand.size}"
+      on.slide={sliding.set(:size(value))}
+    />
     <div class="buttons">
       <Tool command={:left}><Icon name={icons.arrow_left}/></Tool>
       <Tool command={:up}><Icon name={icons.arrow_up}/></Tool>
@@ -54,21 +46,43 @@ pub view Adjustments() {
   </section>
 }
 
-// The slider hears the press itself. If this did, it would take the pointer away from the slider.
-view Slider(label: Str, children: view()) {
+view Slider(
+  id: Literal,
+  label: Str,
+  least: Int,
+  most: Int,
+  position: Int,
+  reading: Text,
+  spoken: Text? = none,
+  on.slide: Int,
+) {
   <label
     on.pointermove={sliding.move(event)}
     on.pointerup={sliding.lift()}
     on.pointercancel={workshop.interrupt_slider()}
+    // A canceled pointer never lifts, so only these two say that a lost touch's finger has gone.
     on.touchend={sliding.forget_lost_touch()}
     on.touchcancel={sliding.forget_lost_touch()}
     on.keydown={
+      // Neither may come from a pen, or after a blur, and a key has to work even so.
       sliding.forget_lost_touch()
       commands.leave_arrows_alone(event)
     }
   >
     <span>{label}</span>
-    children()
+    // The slider hears the press itself. If the label did, it would take the pointer away.
+    <input
+      type="range"
+      aria-label={label}
+      aria-valuetext={spoken}
+      min={least}
+      max={most}
+      value={position}
+      on.input={on.slide(value)}
+      on.change={workshop.commit()}
+      on.pointerdown={sliding.press(event)}
+    />
+    <span class="reading" id={id}>{reading}</span>
   </label>
 }
 

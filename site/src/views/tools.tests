@@ -23,6 +23,8 @@ test "the sliders and the keys turn and size the selected cut" {
   tab.type("Turn", "35")
   tab.type("Size", "8")
   expect readings(tab) == ["175°", "8"] and is_lit(tab, 40, -26)
+  expect tab.attribute("Turn", "aria-valuetext") == "175 degrees"
+  expect tab.attribute("Size", "aria-valuetext") is none
   for key in ["e", "e", "w", "w"] { tab.press(key) }
   expect readings(tab) == ["-175°", "9"]
   for key in ["q", "s"] { tab.press(key) }
