@@ -47,8 +47,6 @@ pub fn bite_of(cut: Cut) -> Bite {
   (top, bottom) = grains_round(low.y, high.y, half_height)
   var depths = List.filled(grain_count, uncut)
   for y in top..=bottom {
-    invariant spares_rim(depths)
-
     for x in left..=right { depths[grain_at(x, y)] = depth_at(outline, x, y) }
   }
 

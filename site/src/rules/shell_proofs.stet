@@ -17,6 +17,8 @@ pub proof fn same_cuts_same_shell(cuts: [Cut], others: [Cut]) {
       if 0 < one.depths[grain] < parts_a_grain {
         more_cuts_bite_deeper(cuts, others, grain)
         more_cuts_bite_deeper(others, cuts, grain)
+
+        // Each carving has all of the other's cuts, so what clings in either clings in both.
         slivers.cutting_never_clings(Bites(cuts), one.is_held, Bites(others), other.is_held, grain)
         slivers.cutting_never_clings(Bites(others), other.is_held, Bites(cuts), one.is_held, grain)
       }

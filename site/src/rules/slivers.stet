@@ -73,12 +73,6 @@ pub proof fn cutting_never_clings(
   require stays_parted(bites, more, grain)
   require every other in 0..grain_count { was_held[other] or not is_held[other] }
   claim if clings(more, is_held, grain) { clings(bites, was_held, grain) }
-
-  prove every route in routes {
-    if meets_shell(more, is_held, grain, route.0, route.1) {
-      meets_shell(bites, was_held, grain, route.0, route.1)
-    }
-  }
 }
 
 // No part of a fallen piece clings, since the way from it would be all uncut shell.
