@@ -17,7 +17,7 @@ data Wait { round_id: Text, shelf_before: Shelf }
 var waiting: Wait? = none
 
 // The open round's shelf, without any pumpkin that's still with the judge. It's the only shelf that
-// other modules can get, so none of them can give a mark away.
+// other modules can get, so they can't give a mark away by reading the wrong one.
 pub live marked = marked_in(workshop.round.id)
 
 pub fn marked_in(id: Str) -> Shelf {
@@ -25,7 +25,7 @@ pub fn marked_in(id: Str) -> Shelf {
   shelves.shelf_in(id)
 }
 
-// These count a pumpkin as soon as it's entered, and say nothing of its mark.
+// These count a pumpkin as soon as it's entered, but don't pass on its mark.
 live with_hidden_mark = shelves.shelf_in(workshop.round.id)
 pub live entered_cuts = @with_hidden_mark.entries.map(entry => entry.cuts)
 pub live pumpkins_left = @with_hidden_mark.pumpkins_left()
